@@ -1,0 +1,74 @@
+// What a week of weather and shade does to one field. A field begins the year with its full
+// promise, each week takes a share of what's left, and the rest is the harvest.
+import ./calendar { Week }
+import ./shadow { Cover, Percent }
+import ./vale { Crop }
+import ./weather { Weather }
+
+pub const pints_per_bushel = 64
+pub const wheat_field_bushels = 100
+const pasture_bushels = 80
+
+const thirsty_below = 30  // A crop suffers when its soil has less moisture than this.
+const cooling_shade = 50  // This much shade keeps a drought from scorching a pasture.
+
+// Harm is in thousandths of the standing crop.
+const full_scorch_harm = 150
+const pasture_shade_harm = 20
+const thirst_harm_per_point = 2
+
+// What full shade, or hail, does to wheat in a week.
+pub table Stage | title: Str | shade_harm: u8 | hail_harm: u8 {
+  green         | "green"    | 25             | 0
+  in_ear        | "in ear"   | 60             | 80
+  ripening      | "ripening" | 140            | 130
+}
+
+pub table wheat_stage(week: Week) -> Stage {
+  1..=6  => :green
+  7..=12 => :in_ear
+  else   => :ripening
+}
+
+type Pints = Int where 0 <= it <= wheat_field_bushels * pints_per_bushel
+pub data Plot { crop: Crop, moisture: Percent, pints: Pints }
+
+pub fn Plot.sown(crop: Crop) -> Plot {
+  bushels = match crop {
+    :wheat => wheat_field_bushels
+    :pasture => pasture_bushels
+  }
+
+  Plot { crop, moisture: 70, pints: bushels * pints_per_bushel }
+}
+
+pub fn Plot.grown(self, week: Week, weather: Weather, cover: Cover) -> Plot {
+  moisture = moisture_after(@moisture, weather, cover)
+  thirst = max(thirsty_below - moisture, 0) * thirst_harm_per_point
+  harm = thirst + match @crop {
+    :wheat => wheat_harm(wheat_stage(week), weather, cover)
+    :pasture => pasture_harm(weather, cover)
+  }
+
+  Plot { crop: @crop, moisture, pints: @pints - @pints * harm / 1000 }
+}
+
+fn moisture_after(before: Percent, weather: Weather, cover: Cover) -> Percent {
+  rain = if cover.is_beneath { 0 } else { Int(weather.rainfall) }
+  drying = weather.drying * (200 - cover.shade) / 200  // Full shade halves it.
+  (before + rain - drying).clamp(0, 100)  // Soil is never drier than dust, and spare rain runs off.
+}
+
+fn harm_from_shade(full_harm: Int, weather: Weather, cover: Cover) -> Int {
+  full_harm * cover.shade * weather.sunshine / 10_000
+}
+
+fn wheat_harm(stage: Stage, weather: Weather, cover: Cover) -> Int {
+  hail = if weather == :hail and not cover.is_beneath { Int(stage.hail_harm) } else { 0 }
+  harm_from_shade(stage.shade_harm, weather, cover) + hail
+}
+
+fn pasture_harm(weather: Weather, cover: Cover) -> Int {
+  if weather != :drought { return harm_from_shade(pasture_shade_harm, weather, cover) }
+  full_scorch_harm * max(cooling_shade - cover.shade, 0) / cooling_shade
+}

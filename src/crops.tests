@@ -1,0 +1,46 @@
+import ./shadow { open_sky }
+
+const shaded = Cover { shade: 100, is_beneath: false }
+const roofed = Cover { shade: 0, is_beneath: true }
+
+fn Plot.bushels(self) -> Int { @pints / pints_per_bushel }
+
+test "shade spoils ripening wheat far more than green" {
+  wheat = Plot.sown(:wheat)
+  expect wheat.grown(2, :fair, shaded).bushels() == 97
+  expect wheat.grown(18, :fair, shaded).bushels() == 86
+  expect wheat.grown(18, :fair, open_sky).bushels() == 100
+}
+
+test "shade saves pasture in a drought, and only then" {
+  pasture = Plot.sown(:pasture)
+  expect pasture.grown(9, :drought, open_sky).bushels() == 68
+  expect pasture.grown(9, :drought, shaded).bushels() == 80
+  expect pasture.grown(9, :fair, shaded).bushels() == 78
+}
+
+test "a dry field beneath the kingdom stays thirsty in the rain" {
+  dry = Plot { ..Plot.sown(:wheat), moisture: 14 }
+  expect dry.grown(9, :rain, open_sky) == Plot { ..dry, moisture: 50 }
+  expect dry.grown(9, :rain, roofed) == Plot { ..dry, moisture: 10, pints: 96 * 64 }
+}
+
+test "rain falls on a shaded field that isn't beneath the kingdom" {
+  expect Plot { ..Plot.sown(:wheat), moisture: 14 }.grown(9, :rain, shaded).moisture == 52
+}
+
+test "the kingdom shelters wheat from hail" {
+  expect Plot.sown(:wheat).grown(18, :hail, open_sky).bushels() == 87
+  expect Plot.sown(:wheat).grown(18, :hail, roofed).bushels() == 100
+}
+
+test "no week adds to a crop, or waters it beneath the kingdom" (
+  plot: Plot,
+  week: Week,
+  weather: Weather,
+  cover: Cover,
+) {
+  after = plot.grown(week, weather, cover)
+  expect after.pints <= plot.pints
+  if cover.is_beneath { expect after.moisture <= plot.moisture }
+}

@@ -1,0 +1,87 @@
+// A village's fields, grown twice over: as they are, and as they'd be with no kingdom in the sky.
+import ./calendar { Week }
+import ./crops { Plot, pints_per_bushel }
+import ./shadow { Position, open_sky }
+import ./sun { Sun }
+import ./vale { Square, Village, all_squares }
+import ./weather { Weather }
+
+pub data Field { square: Square, real: Plot, without_kingdom: Plot }
+
+pub type Farm { pub readonly fields: List<Field> }
+
+pub fn Farm.sown(village: Village) -> Farm {
+  // Both harvests start from the same sowing.
+  claim every field in result.fields { field.real == field.without_kingdom }
+
+  var fields = List<Field>()
+  for square in all_squares() {
+    if square.ground() is :field(owner, crop) and owner == village {
+      fields.push(Field { square, real: Plot.sown(crop), without_kingdom: Plot.sown(crop) })
+    }
+  }
+
+  Farm { fields }
+}
+
+pub fn Farm.grown(self, week: Week, weather: Weather, kingdom: Position) -> Farm {
+  // Both harvests get the same week and weather, and differ only in what the kingdom covers.
+  claim result.fields.size == @fields.size
+  claim every at, field in @fields {
+    result.fields[at] == Field {
+      square: field.square,
+      real: field.real.grown(week, weather, kingdom.cover(field.square, Sun.in_week(week))),
+      without_kingdom: field.without_kingdom.grown(week, weather, open_sky),
+    }
+  }
+
+  sun = Sun.in_week(week)
+  fields = @fields.map(field => Field {
+    square: field.square,
+    real: field.real.grown(week, weather, kingdom.cover(field.square, sun)),
+    without_kingdom: field.without_kingdom.grown(week, weather, open_sky),
+  })
+
+  Farm { fields }
+}
+
+// A harvest is wheat and hay together, in whole bushels.
+pub fn Farm.harvest(self) -> Int { @fields.sum(field => field.real.pints) / pints_per_bushel }
+
+pub fn Farm.harvest_without_kingdom(self) -> Int {
+  @fields.sum(field => field.without_kingdom.pints) / pints_per_bushel
+}
+
+pub fn Farm.wheat(self) -> Int {
+  @fields.sum(field => if field.real.crop == :wheat { field.real.pints } else { 0 })
+    / pints_per_bushel
+}
+
+// The bushels that the kingdom has saved so far, less those that it has spoiled.
+pub fn Farm.gain(self) -> Int { @harvest() - @harvest_without_kingdom() }
+
+// What the village would claim if it harvested today.
+pub fn Farm.loss(self) -> Int {
+  spec real = @fields.sum(field => field.real.pints) / 64
+  spec without_kingdom = @fields.sum(field => field.without_kingdom.pints) / 64
+  claim result == if real < without_kingdom { without_kingdom - real } else { 0 }
+
+  max(-@gain(), 0)
+}
+
+// However bad the weather, a village that the kingdom never covers has nothing to claim.
+pub proof fn weather_alone_is_never_claimed(
+  farm: Farm,
+  week: Week,
+  weather: Weather,
+  kingdom: Position,
+) {
+  require every field in farm.fields { field.real == field.without_kingdom }
+  require every field in farm.fields { kingdom.cover(field.square, Sun.in_week(week)) == open_sky }
+
+  claim every field in farm.grown(week, weather, kingdom).fields {
+    field.real == field.without_kingdom
+  }
+
+  claim farm.grown(week, weather, kingdom).loss() == 0
+}

@@ -1,0 +1,42 @@
+// Each year's weather, which is fixed by the seed before the player does anything.
+import random
+import ./calendar { last_week }
+
+// `rainfall` and `drying` are the moisture that open ground gains and loses in a week. `sunshine`
+// is the percentage of daylight that comes straight from the sun, which is all that a shadow can
+// take.
+pub table Weather | rainfall: u8 | drying: u8 | sunshine: u8 {
+  fair            | 0            | 12         | 100
+  rain            | 40           | 4          | 40
+  drought         | 0            | 22         | 100
+  hail            | 25           | 4          | 40
+}
+
+// Every year has an early and a late drought and two hailstorms, so there's always work to be had.
+pub fn for_year(seed: Int, year: Int) -> List<Weather> {
+  var rng = random.stream(seed, year)
+  var weeks = List.filled_by(last_week, _ => if rng.below(5) < 2 { Weather.rain } else { :fair })
+
+  for (earliest, latest) in [(2, 6), (11, 15)] {
+    start = rng.between(earliest, latest)
+    for at in start..start + rng.between(2, 4) { weeks[at] = :drought }
+  }
+
+  var calm = List<Int>()
+  for at in 6..last_week {
+    if weeks[at] != :drought { calm.push(at) }
+  }
+
+  for at in rng.sample(calm, 2) { weeks[at] = :hail }
+  weeks
+}
+
+test "every year has droughts and hail" (seed: Int, year: u8) {
+  weeks = for_year(seed, year)
+  expect weeks.size == 20
+  expect 4 <= weeks.count(weather => weather == :drought) <= 8
+  expect weeks.count(weather => weather == :hail) == 2
+}
+
+expect for_year(1, 1) != for_year(1, 2)
+expect for_year(1, 1) != for_year(2, 1)
