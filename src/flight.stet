@@ -1,0 +1,47 @@
+// The kingdom's place in the sky, and the power that moves it.
+import ./shadow { Height, Position }
+
+pub const max_power = 8
+pub const climb_cost = 2  // Crossing a square or sinking a level costs 1.
+
+pub type Power = Int where 0 <= it <= max_power
+
+pub type Flight { pub readonly position: Position, pub readonly power: Power }
+
+pub type Refusal = short_of_power(needed: Int, held: Power)
+
+pub fn Flight.new(position: Position) -> Flight { Flight { position, power: max_power } }
+
+pub fn Flight.cost_to(self, target: Position) -> Int {
+  // No move is free, and none gives power back.
+  claim if target == @position { result == 0 } else { result > 0 }
+
+  rise = target.height - @position.height
+  @position.center.steps_to(target.center) + if rise > 0 { rise * climb_cost } else { -rise }
+}
+
+pub fn Flight.fly(edit self, target: Position) {
+  claim succeeds == ((old self).cost_to(target) <= old @power)
+  claim if succeeds {
+    @position == target and @power == old @power - (old self).cost_to(target)
+  }
+
+  claim if fails { self == old self }
+
+  cost = @cost_to(target)
+  if cost > @power { fail Refusal.short_of_power(cost, @power) }
+  @power -= cost
+  @position = target
+}
+
+// The higher the kingdom, the more of its engines' work goes to holding it up.
+pub table weekly_power(height: Height) -> Power {
+  1    => 4
+  2    => 3
+  3    => 2
+  else => 1
+}
+
+pub fn Flight.recharge(edit self) {
+  @power = min(@power + weekly_power(@position.height), max_power)
+}
