@@ -1,0 +1,17 @@
+import ./helpers { over }
+
+test "the map tells the ground beneath the kingdom from its shadow" {
+  lines = draw(over("E8", 2), Sun.in_week(19)).lines().map(line => line.cut('|').0.trim_end())
+  expect lines.join("\n") == """
+       A   B   C   D   E   F   G   H   I   J   K   L   M
+    1  N   N   N   n   n   n   Q   Q   Q   Q   q   q   q
+    2  N   N   @   n   n   n   Q   Q   Q   @   q   q   q
+    3  N   N   N   N   n   n   ^   Q   Q   Q   Q   q   q
+    4  r.  r.  r.  N.  N.  Y.  y.  y.  y.  T.  T   T   T
+    5  r.  r.  r.  R:  Y:  Y:  y.  y.  y.  T.  T   T   T
+    6  r.  @.  r.  R:  ~:  ~:  Y.  y.  y.  t.  t   @   T
+    7  R.  R.  R. [~.][~.][~.] Y.  @.  Y.  t.  t   t   T
+    8  R   R   R  [^ ][~ ][~ ] Y   Y   Y   t   t   t   T
+    9  R   R   R  [^ ][^ ][~ ] Y   Y   ^   ^   ^   ^   ^
+    """
+}
