@@ -1,0 +1,14 @@
+import ./helpers { square_at }
+
+test "a course is a square, a height or both" {
+  expect parse(each("fly F4 3", "  F 3 f4 ")) == :fly(Course { center: square_at("F4"), height: 3 })
+  expect parse("fly 3") == :fly(Course { height: 3 })
+  expect parse("look") == :look(Course {})
+}
+
+test "each mistake in a course is named" {
+  expect parse(each("fly", "fly north", "fly 1 2", "look B2 C3", "fly Z9")) fails :bad_course
+  expect parse(each("fly A5", "fly M5", "fly F1", "fly F9")) fails :bad_center
+  expect parse(each("fly 0", "fly 5", "fly -1")) fails :bad_height
+  expect parse(each("", "dance", "next week")) fails :unknown
+}
