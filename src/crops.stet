@@ -1,21 +1,20 @@
 // What a week of weather and shade does to one field. A field begins the year with its full
-// promise, each week takes a share of what's left, and the rest is the harvest.
+// promise, each week's harm comes off that, and the rest is the harvest.
 import ./calendar { Week }
 import ./shadow { Cover, Percent }
 import ./vale { Crop }
 import ./weather { Weather }
 
-pub const pints_per_bushel = 64
-pub const wheat_field_bushels = 100
-const pasture_bushels = 80
+pub const field_bushels = 100
+pub const tenths_per_bushel = 10
 
-const thirsty_below = 30  // A crop suffers when its soil has less moisture than this.
+const thirsty_below = 40  // Each point of moisture below this costs a tenth of a bushel a week.
 const cooling_shade = 50  // This much shade keeps a drought from scorching a pasture.
 
-// Harm is in thousandths of the standing crop.
-const full_scorch_harm = 150
+// Harm is in tenths of a bushel. If it were a share of the standing crop, bad weather would shrink
+// an old loss, and the kingdom would seem to save fields that it was nowhere near.
+const full_scorch_harm = 100
 const pasture_shade_harm = 20
-const thirst_harm_per_point = 2
 
 // What full shade, or hail, does to wheat in a week.
 pub table Stage | title: Str | shade_harm: u8 | hail_harm: u8 {
@@ -30,27 +29,22 @@ pub table wheat_stage(week: Week) -> Stage {
   else   => :ripening
 }
 
-type Pints = Int where 0 <= it <= wheat_field_bushels * pints_per_bushel
-pub data Plot { crop: Crop, moisture: Percent, pints: Pints }
+type Yield = Int where 0 <= it <= field_bushels * tenths_per_bushel
+pub data Plot { crop: Crop, moisture: Percent, tenths: Yield }
 
 pub fn Plot.sown(crop: Crop) -> Plot {
-  bushels = match crop {
-    :wheat => wheat_field_bushels
-    :pasture => pasture_bushels
-  }
-
-  Plot { crop, moisture: 70, pints: bushels * pints_per_bushel }
+  Plot { crop, moisture: 70, tenths: field_bushels * tenths_per_bushel }
 }
 
 pub fn Plot.grown(self, week: Week, weather: Weather, cover: Cover) -> Plot {
   moisture = moisture_after(@moisture, weather, cover)
-  thirst = max(thirsty_below - moisture, 0) * thirst_harm_per_point
+  thirst = max(thirsty_below - moisture, 0)
   harm = thirst + match @crop {
     :wheat => wheat_harm(wheat_stage(week), weather, cover)
     :pasture => pasture_harm(weather, cover)
   }
 
-  Plot { crop: @crop, moisture, pints: @pints - @pints * harm / 1000 }
+  Plot { crop: @crop, moisture, tenths: max(@tenths - harm, 0) }
 }
 
 fn moisture_after(before: Percent, weather: Weather, cover: Cover) -> Percent {

@@ -3,7 +3,7 @@ import ./shadow { open_sky }
 const shaded = Cover { shade: 100, is_beneath: false }
 const roofed = Cover { shade: 0, is_beneath: true }
 
-fn Plot.bushels(self) -> Int { @pints / pints_per_bushel }
+fn Plot.bushels(self) -> Int { @tenths / tenths_per_bushel }
 
 test "shade spoils ripening wheat far more than green" {
   wheat = Plot.sown(:wheat)
@@ -14,15 +14,15 @@ test "shade spoils ripening wheat far more than green" {
 
 test "shade saves pasture in a drought, and only then" {
   pasture = Plot.sown(:pasture)
-  expect pasture.grown(9, :drought, open_sky).bushels() == 68
-  expect pasture.grown(9, :drought, shaded).bushels() == 80
-  expect pasture.grown(9, :fair, shaded).bushels() == 78
+  expect pasture.grown(9, :drought, open_sky).bushels() == 90
+  expect pasture.grown(9, :drought, shaded).bushels() == 100
+  expect pasture.grown(9, :fair, shaded).bushels() == 98
 }
 
 test "a dry field beneath the kingdom stays thirsty in the rain" {
   dry = Plot { ..Plot.sown(:wheat), moisture: 14 }
   expect dry.grown(9, :rain, open_sky) == Plot { ..dry, moisture: 50 }
-  expect dry.grown(9, :rain, roofed) == Plot { ..dry, moisture: 10, pints: 96 * 64 }
+  expect dry.grown(9, :rain, roofed) == Plot { ..dry, moisture: 10, tenths: 970 }
 }
 
 test "rain falls on a shaded field that isn't beneath the kingdom" {
@@ -41,6 +41,6 @@ test "no week adds to a crop, or waters it beneath the kingdom" (
   cover: Cover,
 ) {
   after = plot.grown(week, weather, cover)
-  expect after.pints <= plot.pints
+  expect after.tenths <= plot.tenths
   if cover.is_beneath { expect after.moisture <= plot.moisture }
 }

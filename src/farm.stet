@@ -1,6 +1,6 @@
 // A village's fields, grown twice over: as they are, and as they'd be with no kingdom in the sky.
 import ./calendar { Week }
-import ./crops { Plot, pints_per_bushel }
+import ./crops { Plot, tenths_per_bushel }
 import ./shadow { Position, open_sky }
 import ./sun { Sun }
 import ./vale { Square, Village, all_squares }
@@ -46,15 +46,15 @@ pub fn Farm.grown(self, week: Week, weather: Weather, kingdom: Position) -> Farm
 }
 
 // A harvest is wheat and hay together, in whole bushels.
-pub fn Farm.harvest(self) -> Int { @fields.sum(field => field.real.pints) / pints_per_bushel }
+pub fn Farm.harvest(self) -> Int { @fields.sum(field => field.real.tenths) / tenths_per_bushel }
 
 pub fn Farm.harvest_without_kingdom(self) -> Int {
-  @fields.sum(field => field.without_kingdom.pints) / pints_per_bushel
+  @fields.sum(field => field.without_kingdom.tenths) / tenths_per_bushel
 }
 
 pub fn Farm.wheat(self) -> Int {
-  @fields.sum(field => if field.real.crop == :wheat { field.real.pints } else { 0 })
-    / pints_per_bushel
+  @fields.sum(field => if field.real.crop == :wheat { field.real.tenths } else { 0 })
+    / tenths_per_bushel
 }
 
 // The bushels that the kingdom has saved so far, less those that it has spoiled.
@@ -62,8 +62,8 @@ pub fn Farm.gain(self) -> Int { @harvest() - @harvest_without_kingdom() }
 
 // What the village would claim if it harvested today.
 pub fn Farm.loss(self) -> Int {
-  spec real = @fields.sum(field => field.real.pints) / 64
-  spec without_kingdom = @fields.sum(field => field.without_kingdom.pints) / 64
+  spec real = @fields.sum(field => field.real.tenths) / 10
+  spec without_kingdom = @fields.sum(field => field.without_kingdom.tenths) / 10
   claim result == if real < without_kingdom { without_kingdom - real } else { 0 }
 
   max(-@gain(), 0)

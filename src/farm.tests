@@ -2,15 +2,15 @@ import ./helpers { over }
 
 test "hail on a distant village is no fault of the kingdom's" {
   farm = Farm.sown(:rushby).grown(18, :hail, over("K3", 1))
-  expect farm.harvest() == 11 * 87 + 8 * 80
+  expect farm.harvest() == 11 * 87 + 8 * 100
   expect farm.wheat() == 11 * 87
   expect farm.loss() == 0
 }
 
 test "a village claims what the shadow spoiled" {
   farm = Farm.sown(:nettlebed).grown(14, :fair, over("B3", 1))
-  expect farm.harvest_without_kingdom() == 1740
-  expect farm.loss() == 1740 - farm.harvest()
+  expect farm.harvest_without_kingdom() == 1900
+  expect farm.loss() == 1900 - farm.harvest()
   expect farm.loss() > 80
 }
 
@@ -34,4 +34,9 @@ test "the harvest without the kingdom is the same wherever the kingdom goes" (
   }
 
   expect one.harvest_without_kingdom() == other.harvest_without_kingdom()
+}
+
+test "hail doesn't shrink an old loss" {
+  spoiled = Farm.sown(:nettlebed).grown(14, :fair, over("B3", 1))
+  expect spoiled.grown(15, :hail, over("L8", 1)).loss() == spoiled.loss()
 }
