@@ -1,25 +1,90 @@
 // A village, and how it stands with the kingdom.
 import ./calendar { Week }
 import ./farm { Farm }
+import ./ledger { Ledger }
+import ./market { Goodwill, Price }
 import ./shadow { Position }
 import ./vale { Village }
 import ./weather { Weather }
 
+pub const max_refusals = 2  // After this many in a week, a village walks away from the bargain.
+
+// What goodwill is lost and won by.
+const refusal_offense = 3
+const spoiled_bushels_per_point = 6
+const unpaid_bushels_per_point = 20  // This is lost again for each week that they stay unpaid.
+const paid_bushels_per_point = 12
+const gifted_crowns_per_point = 30
+
 // All that a week holds over the fields.
 pub data Sky { week: Week, weather: Weather, kingdom: Position }
 
-pub type Neighbor { pub readonly village: Village, pub readonly farm: Farm }
+// Bushels that were paid for, in either direction.
+pub data Deal { bushels: Int, price: Int }
+
+pub fn Deal.crowns(self) -> Int { @bushels * @price }
+
+pub type Neighbor {
+  pub readonly village: Village,
+  pub readonly farm: Farm,
+  pub readonly ledger: Ledger = Ledger.new(),
+  pub readonly goodwill: Goodwill = 60,
+  pub readonly refusals_this_week: Int = 0,
+  pub readonly has_bought_this_week: Bool = false,
+}
 
 pub fn Neighbor.new(village: Village) -> Neighbor { Neighbor { village, farm: Farm.sown(village) } }
+
+pub fn Neighbor.uses_basket(self) -> Bool { @goodwill > 0 }
+
+// The lost bushels that haven't been paid for.
+pub fn Neighbor.grievance(self) -> Int { @ledger.unpaid(@farm.loss()) }
 
 // The bushels that a week under this sky would save, less those that it would spoil.
 pub fn Neighbor.gain_under(self, sky: Sky) -> Int {
   @farm.grown(sky.week, sky.weather, sky.kingdom).gain() - @farm.gain()
 }
 
-pub fn Neighbor.pass_week(edit self, sky: Sky) {
-  // The week does what was foretold.
-  claim @farm.gain() == (old @farm).gain() + (old self).gain_under(sky)
+// A village that has left the basket can't be won back this way.
+fn Neighbor.sway(edit self, points: Int) {
+  if @uses_basket() { @goodwill = (@goodwill + points).clamp(0, 100) }
+}
 
+// Takes payment for as much of the grievance as `budget` covers.
+pub fn Neighbor.compensate(edit self, price: Price, budget: Int) -> Deal {
+  require budget >= 0
+
+  claim result.price == price and result.bushels == min((old self).grievance(), budget / price)
+  claim 0 <= result.crowns() <= budget
+
+  // Each bushel that's paid for comes off the grievance, so it can't be paid for again.
+  claim @grievance() == (old self).grievance() - result.bushels
+  claim @ledger.paid == old @ledger.paid + result.bushels
+
+  bushels = @ledger.pay(@farm.loss(), at_most: budget / price)
+  @sway(bushels / paid_bushels_per_point)
+  Deal { bushels, price }
+}
+
+// `gifted_crowns` is how much less the village pays than it offered to.
+pub fn Neighbor.buy_shade(edit self, gifted_crowns: Int) {
+  @has_bought_this_week = true
+  @sway(gifted_crowns / gifted_crowns_per_point)
+}
+
+pub fn Neighbor.refuse(edit self) {
+  @refusals_this_week += 1
+  @sway(-refusal_offense)
+}
+
+pub fn Neighbor.pass_week(edit self, sky: Sky) {
+  // The week does what was foretold, and no payment is forgotten.
+  claim @farm.gain() == (old @farm).gain() + (old self).gain_under(sky)
+  claim @ledger == old @ledger
+
+  spoiled = max(-@gain_under(sky), 0)
+  @sway(-(spoiled / spoiled_bushels_per_point + @grievance() / unpaid_bushels_per_point))
   @farm = @farm.grown(sky.week, sky.weather, sky.kingdom)
+  @refusals_this_week = 0
+  @has_bought_this_week = false
 }

@@ -1,0 +1,42 @@
+// What grain is worth, and how far a village will move in a bargain.
+import ./vale { Village }
+
+const plenty_price = 16
+const shortage_per_crown = 150  // Each time the vale loses this much wheat, the price rises by one.
+
+pub type Price = Int where it >= 1  // Crowns a bushel.
+pub type Goodwill = Int where 0 <= it <= 100
+pub type Mood = Int where 0 <= it <= 15  // It changes weekly, and the player never sees it.
+
+pub fn grain_price(wheat_lost: Int) -> Price { plenty_price + wheat_lost / shortage_per_crown }
+
+table softness(village: Village) -> u8 {
+  :nettlebed         => 0
+  :thorn             => 5
+  :quarle or :yarrow => 10
+  :rushby            => 15
+}
+
+// A village names its `opening` price, and would go as far as its secret `limit`.
+pub data Terms { opening: Int, limit: Int }
+
+// `damages` is for each bushel that was spoiled, and `fee` for each that's about to be saved.
+pub data Stance { damages: Terms, fee: Terms }
+
+pub fn stance(village: Village, grain_price: Price, goodwill: Goodwill, mood: Mood) -> Stance {
+  // A village stands by its own offer, and never pays more to save a bushel than it's worth.
+  claim 1 <= result.damages.limit <= result.damages.opening
+  claim 0 <= result.fee.opening <= result.fee.limit <= grain_price
+
+  percent = softness(village) + goodwill / 5 + mood
+  leeway = grain_price * percent / 100
+  Stance {
+    damages: Terms { opening: grain_price, limit: grain_price - leeway },
+    fee: Terms { opening: grain_price / 2, limit: grain_price / 2 + leeway },
+  }
+}
+
+expect grain_price(0) == 16
+expect grain_price(1500) == 26
+expect stance(:nettlebed, 20, 0, 0).damages.limit == 20
+expect stance(:rushby, 20, 100, 15).damages.limit == 10
