@@ -1,0 +1,104 @@
+// The two bargains that are struck by basket: paying for spoiled crops, and selling shade.
+import ./market { Price, Terms }
+import ./neighbor { Deal, Neighbor, Sky, max_refusals }
+import ./shadow { Height, Position }
+
+const rope_length = 7
+const near_miss = 2  // A village lets on when an offer is within this many crowns of its limit.
+
+pub type Crowns = Int where it >= 0
+
+// Why there's no bargain to be had at all. Unlike a rejected offer, it costs no goodwill.
+pub table Obstacle | message: Str {
+  left_basket      | "sends the basket back empty"
+  out_of_reach     | "is beyond the basket's reach. Fly nearer, or lower"
+  walked_away      | "has heard enough offers for one week"
+  no_grievance     | "has no grievance to pay"
+  empty_treasury   | "wants coin, and you can't afford one bushel at that price"
+  nothing_to_gain  | "gains nothing from your being here this week"
+  already_sold     | "already has this week's shade"
+}
+
+pub type Outcome = struck(Deal) | rejected(was_close: Bool)
+
+pub fn reach(height: Height) -> Int { rope_length - height }
+
+pub fn obstacle(neighbor: Neighbor, kingdom: Position) -> Obstacle? {
+  if not neighbor.uses_basket() { return :left_basket }
+  if kingdom.center.steps_to(neighbor.village.home) > reach(kingdom.height) { return :out_of_reach }
+  if neighbor.refusals_this_week >= max_refusals { return :walked_away }
+  none
+}
+
+// With no `offer`, the kingdom pays what's asked.
+pub fn pay(
+  edit neighbor: Neighbor,
+  edit treasury: Crowns,
+  sky: Sky,
+  terms: Terms,
+  offer: Price?,
+) -> Outcome {
+  claim if not (old neighbor).uses_basket() { fails }
+  claim if fails {
+    identical(neighbor, old neighbor) and treasury == old treasury
+  }
+
+  // Crowns are spent only on unpaid bushels, which are then marked as paid for.
+  claim if succeeds {
+    match result {
+      :struck(deal) => 0 < deal.bushels <= (old neighbor).grievance()
+        and neighbor.grievance() == (old neighbor).grievance() - deal.bushels
+        and treasury == old treasury - deal.bushels * deal.price
+      :rejected(_) => neighbor.ledger == old neighbor.ledger and treasury == old treasury
+    }
+  }
+
+  if obstacle(neighbor, sky.kingdom) is some(found) { fail found }
+  if neighbor.grievance() == 0 { fail Obstacle.no_grievance }
+
+  // A village takes no more than it asked, so a total typed in place of a price does no harm.
+  price = min(offer else terms.opening, terms.opening)
+  if price > treasury { fail Obstacle.empty_treasury }
+  if price < terms.limit { return reject(edit neighbor, terms.limit - price) }
+
+  deal = neighbor.compensate(price, budget: treasury)
+  treasury -= deal.crowns()
+  :struck(deal)
+}
+
+// With no `demand`, the kingdom takes what's offered.
+pub fn sell(
+  edit neighbor: Neighbor,
+  edit treasury: Crowns,
+  sky: Sky,
+  terms: Terms,
+  demand: Crowns?,
+) -> Outcome {
+  claim if not (old neighbor).uses_basket() or old neighbor.has_bought_this_week { fails }
+  claim if fails {
+    identical(neighbor, old neighbor) and treasury == old treasury
+  }
+
+  // A village pays only for bushels that it will really gain.
+  claim if succeeds and result is :struck(deal) {
+    0 < deal.bushels == neighbor.gain_under(sky)
+      and neighbor.has_bought_this_week
+      and treasury == old treasury + deal.bushels * deal.price
+  }
+
+  if obstacle(neighbor, sky.kingdom) is some(found) { fail found }
+  if neighbor.has_bought_this_week { fail Obstacle.already_sold }
+
+  deal = Deal { bushels: neighbor.gain_under(sky), price: demand else terms.opening }
+  if deal.bushels <= 0 { fail Obstacle.nothing_to_gain }
+  if deal.price > terms.limit { return reject(edit neighbor, deal.price - terms.limit) }
+
+  neighbor.buy_shade(gifted_crowns: deal.bushels * max(terms.opening - deal.price, 0))
+  treasury += deal.crowns()
+  :struck(deal)
+}
+
+fn reject(edit neighbor: Neighbor, missed_by: Int) -> Outcome {
+  neighbor.refuse()
+  :rejected(missed_by <= near_miss)
+}
