@@ -8,11 +8,15 @@ const near_miss = 2  // A village lets on when an offer is within this many crow
 
 pub type Crowns = Int where it >= 0
 
-// Why there's no bargain to be had at all. Unlike a rejected offer, it costs no goodwill.
+// Why a village can't be talked to.
+pub table Silence | label: Str       | message: Str {
+  left_basket     | "(has left it)"  | "sends the basket back empty"
+  out_of_reach    | "(out of reach)" | "is beyond the basket's reach. Fly nearer, or lower"
+  walked_away     | "(walked away)"  | "has heard enough offers for one week"
+}
+
+// Why there's nothing to bargain over. Unlike a rejected offer, it costs no goodwill.
 pub table Obstacle | message: Str {
-  left_basket      | "sends the basket back empty"
-  out_of_reach     | "is beyond the basket's reach. Fly nearer, or lower"
-  walked_away      | "has heard enough offers for one week"
   no_grievance     | "has no grievance to pay"
   empty_treasury   | "wants coin, and you can't afford one bushel at that price"
   nothing_to_gain  | "gains nothing from your being here this week"
@@ -23,7 +27,7 @@ pub type Outcome = struck(Deal) | rejected(was_close: Bool)
 
 pub fn reach(height: Height) -> Int { rope_length - height }
 
-pub fn obstacle(neighbor: Neighbor, kingdom: Position) -> Obstacle? {
+pub fn silence(neighbor: Neighbor, kingdom: Position) -> Silence? {
   if not neighbor.uses_basket() { return :left_basket }
   if kingdom.center.steps_to(neighbor.village.home) > reach(kingdom.height) { return :out_of_reach }
   if neighbor.refusals_this_week >= max_refusals { return :walked_away }
@@ -53,7 +57,7 @@ pub fn pay(
     }
   }
 
-  if obstacle(neighbor, sky.kingdom) is some(found) { fail found }
+  if silence(neighbor, sky.kingdom) is some(reason) { fail reason }
   if neighbor.grievance() == 0 { fail Obstacle.no_grievance }
 
   // A village takes no more than it asked, so a total typed in place of a price does no harm.
@@ -86,7 +90,7 @@ pub fn sell(
       and treasury == old treasury + deal.bushels * deal.price
   }
 
-  if obstacle(neighbor, sky.kingdom) is some(found) { fail found }
+  if silence(neighbor, sky.kingdom) is some(reason) { fail reason }
   if neighbor.has_bought_this_week { fail Obstacle.already_sold }
 
   deal = Deal { bushels: neighbor.gain_under(sky), price: demand else terms.opening }

@@ -57,7 +57,7 @@ test "shade that's given away earns goodwill" {
 }
 
 test "the basket reaches further from low down, but never to a village that has left it" {
-  expect obstacle(shaded_for(0), over("I2", 1)) is none
-  expect obstacle(shaded_for(0), over("I2", 2)) == :out_of_reach
-  expect obstacle(shaded_for(4), over("C2", 1)) == :left_basket
+  expect silence(shaded_for(0), over("I2", 1)) is none
+  expect silence(shaded_for(0), over("I2", 2)) == :out_of_reach
+  expect silence(shaded_for(4), over("C2", 1)) == :left_basket
 }

@@ -12,3 +12,13 @@ test "each mistake in a course is named" {
   expect parse(each("fly 0", "fly 5", "fly -1")) fails :bad_height
   expect parse(each("", "dance", "next week")) fails :unknown
 }
+
+test "a bargain names a village, and perhaps a price" {
+  expect parse("pay Thorn") == :pay(:thorn, none)
+  expect parse("s r 12") == :sell(:rushby, 12)
+  expect parse("give yar") == :sell(:yarrow, 0)
+  expect parse(each("pay", "sell york")) fails :bad_village
+  expect parse(
+    each("pay t 0", "sell t -4", "pay t 1.5", "sell t 99999999999999999999")
+  ) fails :bad_price
+}

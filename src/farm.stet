@@ -1,6 +1,6 @@
 // A village's fields, grown twice over: as they are, and as they'd be with no kingdom in the sky.
 import ./calendar { Week }
-import ./crops { Plot, tenths_per_bushel }
+import ./crops { Plot, field_bushels, tenths_per_bushel }
 import ./shadow { Position, open_sky }
 import ./sun { Sun }
 import ./vale { Square, Village, all_squares }
@@ -55,6 +55,11 @@ pub fn Farm.harvest_without_kingdom(self) -> Int {
 pub fn Farm.wheat(self) -> Int {
   @fields.sum(field => if field.real.crop == :wheat { field.real.tenths } else { 0 })
     / tenths_per_bushel
+}
+
+// The wheat that has been lost to any cause, including the weather.
+pub fn Farm.wheat_shortage(self) -> Int {
+  @fields.count(field => field.real.crop == :wheat) * field_bushels - @wheat()
 }
 
 // The bushels that the kingdom has saved so far, less those that it has spoiled.

@@ -6,9 +6,13 @@ pub const climb_cost = 2  // Crossing a square or sinking a level costs 1.
 
 pub type Power = Int where 0 <= it <= max_power
 
-pub type Flight { pub readonly position: Position, pub readonly power: Power }
+pub type Flight {
+  pub readonly position: Position,
+  pub readonly power: Power,
+  pub readonly is_moored: Bool = false,
+}
 
-pub type Refusal = short_of_power(needed: Int, held: Power)
+pub type Refusal = short_of_power(needed: Int, held: Power) | moored
 
 pub fn Flight.new(position: Position) -> Flight { Flight { position, power: max_power } }
 
@@ -21,18 +25,22 @@ pub fn Flight.cost_to(self, target: Position) -> Int {
 }
 
 pub fn Flight.fly(edit self, target: Position) {
-  claim succeeds == ((old self).cost_to(target) <= old @power)
+  claim succeeds == (not old @is_moored and (old self).cost_to(target) <= old @power)
   claim if succeeds {
     @position == target and @power == old @power - (old self).cost_to(target)
   }
 
   claim if fails { self == old self }
 
+  if @is_moored { fail Refusal.moored }
   cost = @cost_to(target)
   if cost > @power { fail Refusal.short_of_power(cost, @power) }
   @power -= cost
   @position = target
 }
+
+// Flying comes before bargaining, so that shade that has been sold can't be taken elsewhere.
+pub fn Flight.moor(edit self) { @is_moored = true }
 
 // The higher the kingdom, the more of its engines' work goes to holding it up.
 pub table weekly_power(height: Height) -> Power {
@@ -42,6 +50,7 @@ pub table weekly_power(height: Height) -> Power {
   else => 1
 }
 
-pub fn Flight.recharge(edit self) {
+pub fn Flight.pass_week(edit self) {
+  @is_moored = false
   @power = min(@power + weekly_power(@position.height), max_power)
 }

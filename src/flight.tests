@@ -11,12 +11,12 @@ test "power runs out, and comes back faster low down" {
   var flight = Flight.new(over("B2", 2))
   flight.fly(over("F2", 4))
   expect flight.fly(over("G2", 4)) fails :short_of_power(1, 0)
-  for _ in 0..3 { flight.recharge() }
+  for _ in 0..3 { flight.pass_week() }
   expect flight.power == 3
 
   flight.fly(over("F2", 1))
-  flight.recharge()
+  flight.pass_week()
   expect flight.power == 4
-  for _ in 0..3 { flight.recharge() }
+  for _ in 0..3 { flight.pass_week() }
   expect flight.power == 8
 }

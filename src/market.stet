@@ -1,12 +1,13 @@
 // What grain is worth, and how far a village will move in a bargain.
 import ./vale { Village }
 
+pub const max_mood = 15
 const plenty_price = 16
 const shortage_per_crown = 150  // Each time the vale loses this much wheat, the price rises by one.
 
 pub type Price = Int where it >= 1  // Crowns a bushel.
 pub type Goodwill = Int where 0 <= it <= 100
-pub type Mood = Int where 0 <= it <= 15  // It changes weekly, and the player never sees it.
+pub type Mood = Int where 0 <= it <= max_mood  // It changes weekly, and the player never sees it.
 
 pub fn grain_price(wheat_lost: Int) -> Price { plenty_price + wheat_lost / shortage_per_crown }
 

@@ -1,4 +1,6 @@
 // Turns each line that the player types into the game's reply.
+import ./bargain { Obstacle, Silence }
+import ./basket_view
 import ./command { Command, Mistake }
 import ./flight
 import ./game { Game }
@@ -11,6 +13,8 @@ pub fn respond(edit game: Game, line: Str) -> Reply {
   obey(edit game, command.parse(line)) catch e {
     text = match e {
       Mistake(mistake) => "{mistake.message}"
+      Silence(silence) => "That village {silence.message}."
+      Obstacle(obstacle) => "That village {obstacle.message}."
       flight.Refusal(refusal) => flight_refusal(refusal)
     }
 
@@ -28,6 +32,14 @@ fn obey(edit game: Game, order: Command) -> Reply {
       game.fly(course.from(game.flight.position))
       week_view.from(game, game.flight.position)
     }
+    :pay(village, offer) => {
+      outcome = game.pay(village, offer)
+      basket_view.payment(game.neighbor(village), outcome, game.treasury)
+    }
+    :sell(village, demand) => {
+      outcome = game.sell(village, demand)
+      basket_view.sale(game.neighbor(village), outcome, game.treasury)
+    }
     :next => end_week(edit game)
     :help => "{manual.orders}"
     :quit => "The kingdom drifts away over the hills."
@@ -37,12 +49,19 @@ fn obey(edit game: Game, order: Command) -> Reply {
 }
 
 fn end_week(edit game: Game) -> Text {
+  on_terms =
+    game.neighbors.filter(neighbor => neighbor.uses_basket()).map(neighbor => neighbor.village)
   game.end_week()
-  if game.ending is none { week_view.opening(game) } else { "The season is over." }
+
+  var pages =
+    on_terms.filter(village => not game.neighbor(village).uses_basket()).map(basket_view.departure)
+  pages.push(if game.ending is none { week_view.opening(game) } else { "The season is over." })
+  pages.join("\n\n")
 }
 
 fn flight_refusal(refusal: flight.Refusal) -> Text {
   match refusal {
     :short_of_power(needed, held) => "That takes {needed} power, and you have {held}."
+    :moored => "The basket is down, so the kingdom is moored until next week."
   }
 }

@@ -1,13 +1,15 @@
 // The page that the player sees each week.
 import unicode
+import ./bargain
 import ./calendar { last_week, month }
 import ./crops { wheat_stage }
 import ./flight { max_power, weekly_power }
 import ./game { Game }
 import ./map
-import ./neighbor { Sky }
+import ./neighbor { Neighbor, Sky }
 import ./shadow { Position }
 import ./sun { Sun }
+import ./wording { crowns, signed }
 
 const forecast_weeks = 3
 
@@ -25,29 +27,50 @@ pub fn from(game: Game, kingdom: Position) -> Text {
   "{map.draw(kingdom, Sun.in_week(game.week))}\n{villages(game, sky)}\n{status(game, kingdom)}"
 }
 
-fn signed(number: Int) -> Text {
-  if number > 0 { "+{number}" } else { "{number}" }
-}
-
 fn villages(game: Game, sky: Sky) -> Text {
-  var rows: List<List<Text>> = [["Village", "This week", "This year"]]
+  var rows: List<List<Text>> = [
+    ["Village", "This week", "This year", "Grievance", "Goodwill", "In the basket"],
+  ]
   for neighbor in game.neighbors {
     rows.push([
       neighbor.village.title,
       signed(neighbor.gain_under(sky)),
       signed(neighbor.farm.gain()),
+      "{neighbor.grievance()}",
+      "{neighbor.goodwill}",
+      basket(game, neighbor, sky),
     ])
   }
 
-  unicode.format_table(rows, [:left, :right, :right])
+  unicode.format_table(rows, [:left, :right, :right, :right, :right])
+}
+
+fn basket(game: Game, neighbor: Neighbor, sky: Sky) -> Text {
+  if bargain.silence(neighbor, sky.kingdom) is some(silence) { return silence.label }
+
+  stance = game.stance(neighbor.village)
+  var notes = List<Text>()
+  if neighbor.grievance() > 0 { notes.push("asks {stance.damages.opening}") }
+  if neighbor.gain_under(sky) > 0 and not neighbor.has_bought_this_week {
+    notes.push("offers {stance.fee.opening}")
+  }
+
+  if notes.is_empty() { "-" } else { "{notes.join(", ")} each" }
 }
 
 fn status(game: Game, kingdom: Position) -> Text {
   place = "{kingdom.center.label()} at height {kingdom.height}"
   power = game.flight.power
   if kingdom != game.flight.position {
-    return "Only looking. Flying to {place} takes {game.flight.cost_to(kingdom)} power, and you have {power}."
+    if game.flight.is_moored {
+      return "Only looking from {place}. You're moored until next week."
+    }
+
+    cost = game.flight.cost_to(kingdom)
+    return "Only looking. Flying to {place} takes {cost} power, and you have {power}."
   }
 
-  "Over {place}. Power {power}/{max_power} (+{weekly_power(kingdom.height)} a week)."
+  "Over {place}. Power {power}/{max_power} (+{weekly_power(kingdom.height)} a week). "
+    + "The basket reaches {bargain.reach(kingdom.height)} squares.\n"
+    + "Treasury {crowns(game.treasury)}. Grain is {game.grain_price()} a bushel."
 }
