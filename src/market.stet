@@ -11,6 +11,11 @@ pub type Mood = Int where 0 <= it <= max_mood  // It changes weekly, and the pla
 
 pub fn grain_price(wheat_lost: Int) -> Price { plenty_price + wheat_lost / shortage_per_crown }
 
+// A village sells at the market price when its goodwill is 60, and cheaper to a better friend.
+pub fn selling_price(market_price: Price, goodwill: Goodwill) -> Price {
+  (market_price * (130 - goodwill / 2)).ceil_div(100)
+}
+
 table softness(village: Village) -> u8 {
   :nettlebed         => 0
   :thorn             => 5
@@ -39,5 +44,6 @@ pub fn stance(village: Village, grain_price: Price, goodwill: Goodwill, mood: Mo
 
 expect grain_price(0) == 16
 expect grain_price(1500) == 26
+expect [1, 60, 100].map(goodwill => selling_price(20, goodwill)) == [26, 20, 16]
 expect stance(:nettlebed, 20, 0, 0).damages.limit == 20
 expect stance(:rushby, 20, 100, 15).damages.limit == 10

@@ -1,0 +1,106 @@
+// The year's reckoning. Rents come in, claims are paid, and what's left goes to buy bread.
+import ./bargain { Crowns }
+import ./market { Price }
+import ./neighbor { Deal, Neighbor }
+
+pub const bushels_per_household = 4
+pub const rent_per_household = 80
+const sold_share = 3  // A village will sell one bushel of its wheat in this many.
+
+pub type Households = Int where it >= 0
+
+// A village's grain, as it's offered to the kingdom.
+pub data Lot { bushels: Size, price: Price }
+
+// Each list has an item for each village, in order.
+pub data Accounts {
+  neighbors: List<Neighbor>,  // As they stand once their claims are paid.
+  grain_price: Price,
+  opening: Crowns,
+  rents: Crowns,
+  payments: List<Deal>,
+  lots: List<Lot>,
+  bread_needed: Int,
+  purchases: List<Deal>,
+  closing: Crowns,
+}
+
+pub fn Accounts.bread_bought(self) -> Int { @purchases.sum(deal => deal.bushels) }
+
+pub fn reckon(
+  take neighbors: List<Neighbor>,
+  grain_price: Price,
+  treasury: Crowns,
+  households: Households,
+) -> Accounts {
+  // Every crown that came or went is in the accounts.
+  claim result.opening == treasury
+  claim result.closing
+    == result.opening + result.rents - cost(result.payments) - cost(result.purchases)
+
+  // No grain comes from a village that has left the basket.
+  claim result.purchases.size == result.neighbors.size
+  claim every at, neighbor in result.neighbors {
+    neighbor.uses_basket() or result.purchases[at].bushels == 0
+  }
+
+  rents = households * rent_per_household
+  bread_needed = households * bushels_per_household
+  var purse: Crowns = treasury + rents
+  payments = pay_claims(edit neighbors, grain_price, edit purse)
+  lots = neighbors.map(neighbor => lot_of(neighbor, grain_price))
+  purchases = buy_grain(lots, bread_needed, edit purse)
+  Accounts {
+    neighbors,
+    grain_price,
+    opening: treasury,
+    rents,
+    payments,
+    lots,
+    bread_needed,
+    purchases,
+    closing: purse,
+  }
+}
+
+spec fn cost(deals: [Deal]) -> Int { deals.sum(deal => deal.bushels * deal.price) }
+
+fn pay_claims(edit neighbors: List<Neighbor>, price: Price, edit purse: Crowns) -> List<Deal> {
+  claim purse == old purse - cost(result)
+
+  var payments = List<Deal>()
+  for edit neighbor in neighbors {
+    payment = neighbor.compensate(price, budget: purse)
+    purse -= payment.crowns()
+    payments.push(payment)
+  }
+
+  payments
+}
+
+fn lot_of(neighbor: Neighbor, grain_price: Price) -> Lot {
+  Lot {
+    bushels: if neighbor.uses_basket() { neighbor.farm.wheat() / sold_share } else { 0 },
+    price: market.selling_price(grain_price, neighbor.goodwill),
+  }
+}
+
+// Buys the cheapest grain first, until there's enough or the purse runs out.
+fn buy_grain(lots: [Lot], needed: Int, edit purse: Crowns) -> List<Deal> {
+  require needed >= 0
+
+  claim purse == old purse - cost(result)
+  claim result.size == lots.size
+  claim every at, deal in result { 0 <= deal.bushels <= lots[at].bushels }
+
+  var purchases = lots.map(lot => Deal { bushels: 0, price: lot.price }), wanted = needed
+  for at in List.filled_by(lots.size, at => at).sorted_by(at => lots[at].price) {
+    lot = lots[at]
+    bushels = min(min(wanted, lot.bushels), purse / lot.price)
+    purchases[at].bushels = bushels
+    purse -= bushels * lot.price
+    wanted -= bushels
+  }
+
+  purchases
+}

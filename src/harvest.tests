@@ -1,0 +1,51 @@
+import ./helpers { over }
+import ./neighbor { Sky }
+import ./vale { Village }
+
+// The vale, after the kingdom has hung over Nettlebed's ripening wheat.
+fn vale_after(dark_weeks: Int) -> List<Neighbor> {
+  var neighbors = Village.all.map(village => Neighbor.new(village))
+  for _ in 0..dark_weeks {
+    neighbors[0].pass_week(Sky { week: 14, weather: :fair, kingdom: over("B3", 1) })
+  }
+
+  neighbors
+}
+
+test "in a year with no harm, the kingdom pays only for its bread" {
+  accounts = reckon(vale_after(0), 16, 500, 250)
+  expect accounts.bread_bought() == 1000
+  expect accounts.closing == 500 + 250 * rent_per_household - 16_000
+}
+
+test "only the bushels that weren't paid for in summer are paid for at harvest" {
+  var neighbors = vale_after(1)
+  expect neighbors[0].compensate(10, budget: 400).bushels == 40
+  accounts = reckon(neighbors, 20, 0, 250)
+  expect accounts.payments[0] == Deal { bushels: neighbors[0].farm.loss() - 40, price: 20 }
+}
+
+test "a village that has left the basket is paid its claim, and sells nothing" {
+  accounts = reckon(vale_after(4), 20, 50_000, 1000)
+  expect accounts.payments[0].bushels == accounts.neighbors[0].farm.loss()
+  expect accounts.purchases.map(deal => deal.bushels) == [0, 366, 366, 366, 366]
+}
+
+test "claims come before bread, and what can't be paid is still owed" {
+  accounts = reckon(vale_after(1), 20, 205 - rent_per_household, 1)
+  expect accounts.neighbors[0].grievance() == accounts.neighbors[0].farm.loss() - 10
+  expect accounts.bread_bought() == 0
+  expect accounts.closing == 5
+}
+
+test "the cheapest grain is bought first, as far as the purse goes" {
+  lots = [
+    Lot { bushels: 5, price: 30 },
+    Lot { bushels: 5, price: 10 },
+    Lot { bushels: 5, price: 20 },
+  ]
+  (held, bought, left) = each((1000, [2, 5, 5], 790), (99, [0, 5, 2], 9), (0, [0, 0, 0], 0))
+  var purse: Crowns = held
+  expect buy_grain(lots, 12, edit purse).map(deal => deal.bushels) == bought
+  expect purse == left
+}
