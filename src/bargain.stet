@@ -97,7 +97,7 @@ pub fn sell(
   if deal.bushels <= 0 { fail Obstacle.nothing_to_gain }
   if deal.price > terms.limit { return reject(edit neighbor, deal.price - terms.limit) }
 
-  neighbor.buy_shade(gifted_crowns: deal.bushels * max(terms.opening - deal.price, 0))
+  neighbor.buy_shade(deal.bushels, gifted_crowns: deal.bushels * max(terms.opening - deal.price, 0))
   treasury += deal.crowns()
   :struck(deal)
 }

@@ -3,30 +3,37 @@ import random
 import ./bargain { Crowns, Outcome }
 import ./calendar { Week, last_week }
 import ./flight { Flight }
+import ./harvest { Accounts, Households, bushels_per_household }
 import ./market { Price, Stance, max_mood }
 import ./neighbor { Neighbor, Sky }
 import ./shadow { Position }
 import ./vale { Square, Village }
 import ./weather { Weather }
 
+pub const first_households = 250
+pub const fewest_households = 150  // It takes this many to keep the kingdom in the air.
 const first_treasury = 2000
 const over_the_mere = Position { center: Square { column: 4, row: 6 }, height: 2 }
 
-pub type Ending = reign_complete
+pub type Years = Int where it >= 1
 
 pub type Game {
   pub readonly seed: Int,
   pub readonly treasury: Crowns = first_treasury,
+  pub readonly households: Households = first_households,
+  pub readonly years: Years,
+  pub readonly year: Years = 1,
   pub readonly week: Week = 1,
   pub readonly year_weather: List<Weather>,
   pub readonly flight: Flight,
-  pub readonly neighbors: List<Neighbor>,  // In the order of Village.all.
-  pub readonly ending: Ending? = none,
+  pub readonly neighbors: List<Neighbor>,   // In the order of Village.all.
+  pub readonly accounts: Accounts? = none,  // These are here from harvest until spring.
 }
 
-pub fn Game.new(seed: Int) -> Game {
+pub fn Game.new(seed: Int, years: Years) -> Game {
   Game {
     seed,
+    years,
     year_weather: weather.for_year(seed, 1),
     flight: Flight.new(over_the_mere),
     neighbors: Village.all.map(village => Neighbor.new(village)),
@@ -45,7 +52,7 @@ pub fn Game.grain_price(self) -> Price {
 
 pub fn Game.stance(self, village: Village) -> Stance {
   // Moods take the seed's negative streams, since the weather has the positive ones.
-  var rng = random.stream(@seed, -(@week * Village.all.size + Int(village)))
+  var rng = random.stream(@seed, -((@year * last_week + @week) * Village.all.size + Int(village)))
   market.stance(village, @grain_price(), @neighbor(village).goodwill, rng.between(0, max_mood))
 }
 
@@ -68,8 +75,35 @@ pub fn Game.sell(edit self, village: Village, demand: Crowns?) -> Outcome {
 }
 
 pub fn Game.end_week(edit self) {
+  require @accounts is none
+
   sky = @sky()
   for edit neighbor in @neighbors { neighbor.pass_week(sky) }
   @flight.pass_week()
-  if @week < last_week { @week += 1 } else { @ending = :reign_complete }
+  if @week < last_week { @week += 1 } else { @reap() }
+}
+
+fn Game.reap(edit self) {
+  accounts = harvest.reckon(@neighbors, @grain_price(), @treasury, @households)
+  @neighbors = accounts.neighbors
+  @treasury = accounts.closing
+  @households = accounts.bread_bought() / bushels_per_household
+  @accounts = accounts
+}
+
+pub fn Game.is_deserted(self) -> Bool { @households < fewest_households }
+
+pub fn Game.is_over(self) -> Bool {
+  @accounts is not none and (@year == @years or @is_deserted())
+}
+
+pub fn Game.begin_year(edit self) {
+  require @accounts is not none
+
+  @year += 1
+  @week = 1
+  @year_weather = weather.for_year(@seed, @year)
+  @flight = Flight.new(@flight.position)
+  @accounts = none
+  for edit neighbor in @neighbors { neighbor.begin_year() }
 }

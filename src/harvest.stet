@@ -5,7 +5,7 @@ import ./neighbor { Deal, Neighbor }
 
 pub const bushels_per_household = 4
 pub const rent_per_household = 80
-const sold_share = 3  // A village will sell one bushel of its wheat in this many.
+const sold_share = 2  // A village will sell one bushel of its wheat in this many.
 
 pub type Households = Int where it >= 0
 

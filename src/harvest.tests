@@ -28,7 +28,7 @@ test "only the bushels that weren't paid for in summer are paid for at harvest" 
 test "a village that has left the basket is paid its claim, and sells nothing" {
   accounts = reckon(vale_after(4), 20, 50_000, 1000)
   expect accounts.payments[0].bushels == accounts.neighbors[0].farm.loss()
-  expect accounts.purchases.map(deal => deal.bushels) == [0, 366, 366, 366, 366]
+  expect accounts.purchases.map(deal => deal.bushels) == [0, 550, 550, 550, 550]
 }
 
 test "claims come before bread, and what can't be paid is still owed" {

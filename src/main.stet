@@ -1,18 +1,19 @@
 import cli
 import io
-import ./game { Game }
+import ./game { Game, Years }
 import ./play
 import ./week_view
 
 // Steer a floating kingdom over the farms that feed it, and pay for what your shadow spoils.
 data Options {
-  seed: Int?,  // the same seed brings the same weather
+  seed: Int?,        // the same seed brings the same weather
+  years: Years = 3,  // the length of the reign
 }
 
 Options is cli.Cli
 
 fn run(options: Options) {
-  var game = Game.new(options.seed else Random.below(1_000_000))
+  var game = Game.new(options.seed else Random.below(1_000_000), options.years)
   Console.print("{week_view.opening(game)}\n")
 
   var input = io.stdin()

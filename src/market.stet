@@ -3,7 +3,7 @@ import ./vale { Village }
 
 pub const max_mood = 15
 const plenty_price = 16
-const shortage_per_crown = 150  // Each time the vale loses this much wheat, the price rises by one.
+const shortage_per_crown = 250  // Each time the vale loses this much wheat, the price rises by one.
 
 pub type Price = Int where it >= 1  // Crowns a bushel.
 pub type Goodwill = Int where 0 <= it <= 100
@@ -43,7 +43,7 @@ pub fn stance(village: Village, grain_price: Price, goodwill: Goodwill, mood: Mo
 }
 
 expect grain_price(0) == 16
-expect grain_price(1500) == 26
+expect grain_price(1500) == 22
 expect [1, 60, 100].map(goodwill => selling_price(20, goodwill)) == [26, 20, 16]
 expect stance(:nettlebed, 20, 0, 0).damages.limit == 20
 expect stance(:rushby, 20, 100, 15).damages.limit == 10

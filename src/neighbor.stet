@@ -7,13 +7,15 @@ import ./shadow { Position }
 import ./vale { Village }
 import ./weather { Weather }
 
-pub const max_refusals = 2  // After this many in a week, a village walks away from the bargain.
+pub const max_refusals = 2     // After this many in a week, a village walks away from the bargain.
+const forgiving_goodwill = 25  // A village that has been paid in full begins a year with no less.
 
 // What goodwill is lost and won by.
 const refusal_offense = 3
 const spoiled_bushels_per_point = 6
 const unpaid_bushels_per_point = 20  // This is lost again for each week that they stay unpaid.
 const paid_bushels_per_point = 12
+const saved_bushels_per_point = 25
 const gifted_crowns_per_point = 30
 
 // All that a week holds over the fields.
@@ -67,9 +69,9 @@ pub fn Neighbor.compensate(edit self, price: Price, budget: Int) -> Deal {
 }
 
 // `gifted_crowns` is how much less the village pays than it offered to.
-pub fn Neighbor.buy_shade(edit self, gifted_crowns: Int) {
+pub fn Neighbor.buy_shade(edit self, saved_bushels: Int, gifted_crowns: Int) {
   @has_bought_this_week = true
-  @sway(gifted_crowns / gifted_crowns_per_point)
+  @sway(saved_bushels / saved_bushels_per_point + gifted_crowns / gifted_crowns_per_point)
 }
 
 pub fn Neighbor.refuse(edit self) {
@@ -87,4 +89,15 @@ pub fn Neighbor.pass_week(edit self, sky: Sky) {
   @farm = @farm.grown(sky.week, sky.weather, sky.kingdom)
   @refusals_this_week = 0
   @has_bought_this_week = false
+}
+
+pub fn Neighbor.begin_year(edit self) {
+  // The harvest's loss is entered once, and what's owed is neither more nor less for that.
+  claim @ledger.claimed == old @ledger.claimed + (old @farm).loss()
+  claim @ledger.paid == old @ledger.paid
+  claim @grievance() == (old self).grievance()
+
+  @ledger.enter_claim(@farm.loss())
+  @farm = Farm.sown(@village)
+  if @grievance() == 0 { @goodwill = max(@goodwill, forgiving_goodwill) }
 }

@@ -4,8 +4,11 @@ import ./basket_view
 import ./command { Command, Mistake }
 import ./flight
 import ./game { Game }
+import ./harvest_view
 import ./manual
 import ./week_view
+
+const winter = "The fields are bare. Type next for spring."
 
 pub data Reply { text: Text, is_last: Bool = false }
 
@@ -27,6 +30,13 @@ fn obey(edit game: Game, order: Command) -> Reply {
   claim if fails { identical(game, old game) }
 
   text = match order {
+    :help => "{manual.orders}"
+    :quit => "The kingdom drifts away over the hills."
+    :next if game.accounts is not none => {
+      game.begin_year()
+      week_view.opening(game)
+    }
+    _ if game.accounts is not none => "{winter}"
     :look(course) => week_view.from(game, course.from(game.flight.position))
     :fly(course) => {
       game.fly(course.from(game.flight.position))
@@ -41,11 +51,9 @@ fn obey(edit game: Game, order: Command) -> Reply {
       basket_view.sale(game.neighbor(village), outcome, game.treasury)
     }
     :next => end_week(edit game)
-    :help => "{manual.orders}"
-    :quit => "The kingdom drifts away over the hills."
   }
 
-  Reply { text, is_last: order is :quit or game.ending is not none }
+  Reply { text, is_last: order is :quit or game.is_over() }
 }
 
 fn end_week(edit game: Game) -> Text {
@@ -55,7 +63,13 @@ fn end_week(edit game: Game) -> Text {
 
   var pages =
     on_terms.filter(village => not game.neighbor(village).uses_basket()).map(basket_view.departure)
-  pages.push(if game.ending is none { week_view.opening(game) } else { "The season is over." })
+  if game.accounts is some(accounts) {
+    pages.push(harvest_view.page(accounts, game.year))
+    pages.push(if game.is_over() { harvest_view.verdict(game) } else { winter })
+  } else {
+    pages.push(week_view.opening(game))
+  }
+
   pages.join("\n\n")
 }
 

@@ -6,22 +6,52 @@ fn say(edit game: Game, lines: Str) -> Text {
 }
 
 test "bargaining moors the kingdom for the rest of the week" {
-  var game = Game.new(1)
+  var game = Game.new(1, 2)
   expect say(edit game, "fly B3 1; next; pay nettlebed").contains("You pay Nettlebed")
   expect say(edit game, "fly C3").contains("moored")
   expect say(edit game, "next; fly C3").contains("Over C3")
 }
 
 test "a bargain that can't be opened doesn't moor the kingdom" {
-  var game = Game.new(1)
+  var game = Game.new(1, 2)
   expect say(edit game, "pay rushby") == "That village has no grievance to pay."
   expect say(edit game, "pay thorn").contains("beyond the basket's reach")
   expect say(edit game, "fly F7").contains("Over F7")
 }
 
 test "a village offers to buy shade in a drought" {
-  var game = Game.new(1)
-  expect say(edit game, "fly E2 1; next; next; next").contains("offers 8 each")
+  var game = Game.new(1, 2)
+  while game.sky().weather != :drought { game.end_week() }
+  expect say(edit game, "fly E2 1").contains("offers 8 each")
   expect say(edit game, "sell n 99").contains("wrapped around a nettle")
   expect say(edit game, "sell n").contains("Nettlebed pays you")
+}
+
+fn wait_for_harvest(edit game: Game) -> Text {
+  var text = ""
+  while game.accounts is none { text = say(edit game, "next") }
+  text
+}
+
+test "the accounts show who has left the basket, and a village that's paid returns in spring" {
+  var game = Game.new(7, 2), insulted = ""
+  while game.neighbor(:yarrow).uses_basket() and game.week < 20 {
+    for line in ["next", "pay yarrow 1", "pay yarrow 1"] { insulted += say(edit game, line) }
+  }
+
+  expect insulted.replace("\n", " ").count("Yarrow has left the basket.") == 1
+
+  accounts = wait_for_harvest(edit game)
+  expect accounts.lines().any(line => line.starts_with("Yarrow") and line.ends_with("NO"))
+  expect accounts.lines().any(line => line.starts_with("Quarle") and line.ends_with("yes"))
+  expect say(edit game, each("fly F5", "pay yarrow", "sell rushby", "look")) == winter
+  expect say(edit game, "next").contains("Year 2 of 2: May, week 1")
+  expect game.neighbor(:yarrow).uses_basket()
+}
+
+test "a kingdom that sits on the wheat all year is deserted" {
+  var game = Game.new(1, 2)
+  _ = say(edit game, "fly B3 1")
+  expect wait_for_harvest(edit game).contains("Too few hands")
+  expect game.is_over()
 }

@@ -13,9 +13,15 @@ pub table Weather | rainfall: u8 | drying: u8 | sunshine: u8 {
 }
 
 // Every year has an early and a late drought and two hailstorms, so there's always work to be had.
+// The rain between them is spread evenly, so that no seed starves the kingdom by itself.
 pub fn for_year(seed: Int, year: Int) -> List<Weather> {
   var rng = random.stream(seed, year)
-  var weeks = List.filled_by(last_week, _ => if rng.below(5) < 2 { Weather.rain } else { :fair })
+  var weeks = List<Weather>()
+  while weeks.size < last_week {
+    var month = [Weather.rain, :rain, :fair, :fair]
+    rng.shuffle(edit month)
+    weeks.extend(month)
+  }
 
   for (earliest, latest) in [(2, 6), (11, 15)] {
     start = rng.between(earliest, latest)

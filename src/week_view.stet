@@ -16,7 +16,7 @@ const forecast_weeks = 3
 pub fn opening(game: Game) -> Text {
   forecast = game.year_weather[game.week..].first_items(forecast_weeks).map(weather => weather.name)
   coming = if forecast.is_empty() { "the harvest" } else { forecast.join(", ") }
-  "== {month(game.week)}, week {game.week} of {last_week} ==\n"
+  "== Year {game.year} of {game.years}: {month(game.week)}, week {game.week} of {last_week} ==\n"
     + "Weather: {game.sky().weather}. The wheat is {wheat_stage(game.week).title}. Coming: {coming}.\n\n"
     + from(game, game.flight.position)
 }

@@ -1,0 +1,66 @@
+// Whole reigns, played by simple rulers, to show that skill is what wins.
+import ./shadow { Center, max_height }
+import ./vale { all_squares }
+
+type Ruler = idle | aloof | trader | haggler | giver
+
+// The place within reach that does the most good this week, less a little for the power it takes.
+fn best_place(game: Game) -> Position {
+  var places = List<Position>()
+  for center in all_squares().filter_map(square => Center.of(square)) {
+    for height in 1..=max_height { places.push(Position { center, height }) }
+  }
+
+  places.retain(place => game.flight.cost_to(place) <= game.flight.power)
+  places.max_by(place => {
+    sky = Sky { ..game.sky(), kingdom: place }
+    game.neighbors.sum(neighbor => neighbor.gain_under(sky)) - 2 * game.flight.cost_to(place)
+  }) else panic("staying put is free")
+}
+
+// Most bargains can't be opened in a given week, and these rulers just try them all.
+fn visit(edit game: Game, ruler: Ruler, village: Village) {
+  price = game.grain_price()
+  if ruler == :haggler {
+    _ = game.sell(village, price * 7 / 10) catch _ {}
+    _ = game.pay(village, price * 17 / 20) catch _ {}
+  }
+
+  _ = game.sell(village, if ruler == :giver { 0 } else { none }) catch _ {}
+  if game.neighbor(village).grievance() >= 20 {
+    _ = game.pay(village, none) catch _ {}
+  }
+}
+
+fn reign(ruler: Ruler, seed: Int) -> Game {
+  var game = Game.new(seed, 3)
+  while not game.is_over() {
+    if game.accounts is not none { game.begin_year() }
+    if ruler != :idle { game.fly(best_place(game)) }
+    if ruler is :trader | :haggler | :giver {
+      for village in Village.all { visit(edit game, ruler, village) }
+    }
+
+    game.end_week()
+  }
+
+  game
+}
+
+test "a ruler who does nothing loses the kingdom" { expect reign(:idle, each(0..8)).is_deserted() }
+
+test "steering and trading keep the kingdom aloft, and feed more than steering alone" {
+  seed = each(0..4)
+  traded = reign(:trader, seed)
+  expect not traded.is_deserted()
+  expect traded.households > reign(:aloof, seed).households
+}
+
+test "haggling makes a ruler richer, and giving makes one better liked" {
+  seed = each(0..4)
+  haggled = reign(:haggler, seed)
+  gave = reign(:giver, seed)
+  expect haggled.treasury > gave.treasury
+  expect gave.neighbors.sum(neighbor => neighbor.goodwill)
+    > haggled.neighbors.sum(neighbor => neighbor.goodwill)
+}
