@@ -16,7 +16,9 @@ pub type Command =
   | fly(Course)
   | pay(Village, Price?)
   | sell(Village, Crowns?)
+  | survey
   | next
+  | rules
   | help
   | quit
 
@@ -42,6 +44,8 @@ pub fn parse(line: Str) -> Command {
     ["sell" | "s", name, price] => :sell(parse_village(name), parse_price(price))
     ["give" | "g", name] => :sell(parse_village(name), 0)
     ["pay" | "p" | "sell" | "s" | "give" | "g"] => fail Mistake.bad_village
+    ["survey"] => :survey
+    ["rules"] => :rules
     ["next" | "n"] => :next
     ["help" | "h" | "?"] => :help
     ["quit"] => :quit

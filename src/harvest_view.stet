@@ -3,12 +3,7 @@ import unicode
 import ./game { Game, first_households }
 import ./harvest { Accounts, bushels_per_household }
 import ./neighbor { Deal, Neighbor }
-import ./wording { bushels, crowns, paragraph, signed }
-
-fn figures(label: Str, numbers: [Int]) -> List<Text> {
-  var row: List<Text> = [label]
-  row + numbers.map(number => number.with_commas())
-}
+import ./wording { bushels, crowns, figures, paragraph, signed }
 
 pub fn page(accounts: Accounts, year: Int) -> Text {
   "== Harvest accounts, year {year} ==\n"
@@ -42,7 +37,7 @@ fn claims(accounts: Accounts) -> Text {
 
 fn carried_forward(neighbor: Neighbor) -> Text {
   title = neighbor.village.title
-  credit = neighbor.ledger.credit(neighbor.farm.loss())
+  credit = neighbor.credit()
   if credit > 0 {
     return "{title} credits you with {bushels(credit)} against later claims.\n"
   }

@@ -1,6 +1,7 @@
 import cli
 import io
 import ./game { Game, Years }
+import ./manual
 import ./play
 import ./week_view
 
@@ -14,6 +15,8 @@ Options is cli.Cli
 
 fn run(options: Options) {
   var game = Game.new(options.seed else Random.below(1_000_000), options.years)
+  Console.print("THE KINGDOM'S SHADOW TAX (seed {game.seed})\n")
+  Console.print("{manual.welcome}\n\n{manual.orders}\n")
   Console.print("{week_view.opening(game)}\n")
 
   var input = io.stdin()

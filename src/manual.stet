@@ -1,12 +1,53 @@
 // What the game tells a new player.
 
+pub const welcome = """
+  Your kingdom floats, and grows nothing. Its bread comes from five villages
+  below, and they count every bushel that your shadow costs them. Rents alone
+  won't pay for both. But a shadow is worth money over pasture in a drought,
+  and so is a roof over wheat in a hailstorm.
+
+  Each week, fly first, then bargain, and then let the week pass.
+  """
+
 pub const orders = """
-  look F4 3    See the week from over F4 at height 3, without going there.
-  fly F4 3     Go there. In both, you may leave out the square or the height.
-  pay T 14     Offer Thorn 14 crowns a bushel for its grievance.
-  sell T 11    Ask Thorn 11 crowns for each bushel that you'll save it this week.
-               In both, leave out the price to take the village's terms.
-  give T       Let Thorn have this week's shade for nothing, and earn goodwill.
-  next         Let the week pass.
-  help, quit
+  look F4 3   See the week from over F4 at height 3, without going there.
+  fly F4 3    Go there. In both, you may leave out the square or the height.
+  pay T 14    Offer Thorn 14 crowns for each bushel of its grievance.
+  sell T 11   Ask Thorn 11 crowns for each bushel that you save it this week.
+              In both, leave out the price to take the village's own terms.
+  give T      Let Thorn have this week's shade for nothing, and earn goodwill.
+  next        Let the week pass. For these six, the first letter will do.
+  survey      See the soil, and each harvest with and without you.
+  rules, help, quit
+  """
+
+pub const rules = """
+  POWER     Crossing a square or sinking a level takes 1, and climbing takes 2.
+            You regain 4 a week at height 1, down to 1 a week at height 4.
+  SHADE     It falls to your north, and sweeps from west to east each day. The
+            higher you are and the later the year, the further and thinner it
+            falls. Nobody claims for shade that falls outside the vale.
+  WHEAT     A week's full shade spoils 2.5 of a field's 100 bushels while it's
+            green, 6 from week 7, when it's in ear, and 14 from week 13, when
+            it's ripening. Under rain or hail, shade does less than half that.
+  PASTURE   A week of drought scorches 10 bushels, and half shade saves them
+            all. In a fair week, full shade spoils 2.
+  RAIN      None falls on the nine squares beneath you, and thirsty fields go
+            on suffering after you leave. No hail falls there either, which
+            saves 8 bushels of wheat in ear, or 13 of ripening wheat.
+  CLAIMS    A village claims what it would have reaped without you, less what
+            it does reap, wheat and hay together. "This week" and "This year"
+            are the bushels that you save (+) or spoil (-). Its grievance is the
+            loss that you haven't paid for yet.
+  BARGAINS  Grain gets dearer all year, so it's cheaper to pay early, unless you
+            can make the loss good instead. Friends give more ground. Two
+            rejected offers end a village's talks for the week. Any offer moors
+            you until next week.
+  GOODWILL  Spoiled crops, unpaid grievances and rejected offers lower it. Deals
+            and gifts raise it. At 0, a village leaves the basket: it won't
+            bargain or sell you grain until a spring finds it paid in full.
+  HARVEST   After week 20, each household pays 80 crowns. Unpaid claims are paid
+            at the market price, and then each household needs 4 bushels, which
+            friends sell cheaper. The unfed leave for good. You begin with 250
+            households, and with fewer than 150 the kingdom falls.
   """

@@ -1,7 +1,7 @@
 import ./helpers { over }
 
 test "the map tells the ground beneath the kingdom from its shadow" {
-  lines = draw(over("E8", 2), Sun.in_week(19)).lines().map(line => line.cut('|').0.trim_end())
+  lines = of_shade(over("E8", 2), Sun.in_week(19)).lines().map(line => line.cut('|').0.trim_end())
   expect lines.join("\n") == """
        A   B   C   D   E   F   G   H   I   J   K   L   M
     1  N   N   N   n   n   n   Q   Q   Q   Q   q   q   q

@@ -42,6 +42,8 @@ pub fn Neighbor.uses_basket(self) -> Bool { @goodwill > 0 }
 // The lost bushels that haven't been paid for.
 pub fn Neighbor.grievance(self) -> Int { @ledger.unpaid(@farm.loss()) }
 
+pub fn Neighbor.credit(self) -> Int { @ledger.credit(@farm.loss()) }
+
 // The bushels that a week under this sky would save, less those that it would spoil.
 pub fn Neighbor.gain_under(self, sky: Sky) -> Int {
   @farm.grown(sky.week, sky.weather, sky.kingdom).gain() - @farm.gain()

@@ -31,6 +31,7 @@ fn obey(edit game: Game, order: Command) -> Reply {
 
   text = match order {
     :help => "{manual.orders}"
+    :rules => "{manual.rules}"
     :quit => "The kingdom drifts away over the hills."
     :next if game.accounts is not none => {
       game.begin_year()
@@ -38,6 +39,7 @@ fn obey(edit game: Game, order: Command) -> Reply {
     }
     _ if game.accounts is not none => "{winter}"
     :look(course) => week_view.from(game, course.from(game.flight.position))
+    :survey => week_view.survey(game)
     :fly(course) => {
       game.fly(course.from(game.flight.position))
       week_view.from(game, game.flight.position)

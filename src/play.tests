@@ -55,3 +55,16 @@ test "a kingdom that sits on the wheat all year is deserted" {
   expect wait_for_harvest(edit game).contains("Too few hands")
   expect game.is_over()
 }
+
+test "the survey shows that no rain fell beneath the kingdom" {
+  var game = Game.new(1, 2)
+  expect game.sky().weather == :rain
+  expect say(edit game, "fly E2 1; next; survey").contains(" N9 [n6][n6][n6] Q9 ")
+}
+
+test "the manual can be read in any season" {
+  var game = Game.new(1, 2)
+  if each(false, true) { _ = wait_for_harvest(edit game) }
+  expect say(edit game, "help") == manual.orders
+  expect say(edit game, "rules") == manual.rules
+}

@@ -32,6 +32,8 @@ fn Position.darkens(self, square: Square, east: Int, north: Int) -> Percent {
   across * along
 }
 
+pub fn Position.is_over(self, square: Square) -> Bool { @center.steps_to(square) <= 1 }
+
 pub fn Position.cover(self, square: Square, sun: Sun) -> Cover {
   // Rain is blocked on the nine squares under the kingdom, whatever its height and the sun.
   claim result.is_beneath
@@ -45,5 +47,5 @@ pub fn Position.cover(self, square: Square, sun: Sun) -> Cover {
   afternoon = @darkens(square, sun.slanting.sideways, sun.slanting.north)
 
   // The hours around noon bring half of the day's light.
-  Cover { shade: (morning + 2 * noon + afternoon) / 4, is_beneath: @center.steps_to(square) <= 1 }
+  Cover { shade: (morning + 2 * noon + afternoon) / 4, is_beneath: @is_over(square) }
 }

@@ -9,7 +9,7 @@ import ./map
 import ./neighbor { Neighbor, Sky }
 import ./shadow { Position }
 import ./sun { Sun }
-import ./wording { crowns, signed }
+import ./wording { crowns, figures, signed }
 
 const forecast_weeks = 3
 
@@ -24,7 +24,28 @@ pub fn opening(game: Game) -> Text {
 // The week as it would be with the kingdom at `kingdom`, which needn't be where it is.
 pub fn from(game: Game, kingdom: Position) -> Text {
   sky = Sky { ..game.sky(), kingdom }
-  "{map.draw(kingdom, Sun.in_week(game.week))}\n{villages(game, sky)}\n{status(game, kingdom)}"
+  "{map.of_shade(kingdom, Sun.in_week(game.week))}\n{villages(game, sky)}\n{status(game, kingdom)}"
+}
+
+// The soil, and both harvests as they stand.
+pub fn survey(game: Game) -> Text {
+  var rows: List<List<Text>> = [
+    ["Bushels", "Without you", "Standing", "Lost", "Unpaid", "Your credit"],
+  ]
+  for neighbor in game.neighbors {
+    farm = neighbor.farm
+    rows.push(figures(neighbor.village.title, [
+      farm.harvest_without_kingdom(),
+      farm.harvest(),
+      farm.loss(),
+      neighbor.grievance(),
+      neighbor.credit(),
+    ]))
+  }
+
+  soil =
+    map.of_soil(game.flight.position, game.neighbors.flat_map(neighbor => neighbor.farm.fields))
+  "{soil}\n{unicode.format_table(rows, [:left, :right, :right, :right, :right, :right]).trim_end()}"
 }
 
 fn villages(game: Game, sky: Sky) -> Text {

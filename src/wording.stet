@@ -18,3 +18,9 @@ pub fn signed(number: Int) -> Text {
 pub fn paragraph(prose: Str) -> Text {
   wrapping.at_spaces(prose, page_width, word => F64(word.size)).join("\n")
 }
+
+// A row for a table.
+pub fn figures(label: Str, numbers: [Int]) -> List<Text> {
+  var row: List<Text> = [label]
+  row + numbers.map(number => number.with_commas())
+}
