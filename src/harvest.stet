@@ -68,6 +68,13 @@ spec fn cost(deals: [Deal]) -> Int { deals.sum(deal => deal.bushels * deal.price
 fn pay_claims(edit neighbors: List<Neighbor>, price: Price, edit purse: Crowns) -> List<Deal> {
   claim purse == old purse - cost(result)
 
+  // Only unpaid bushels are paid for, and each is then marked as paid.
+  claim result.size == neighbors.size == (old neighbors).size
+  claim every at, before in old neighbors {
+    result[at].bushels <= before.grievance()
+      and neighbors[at].ledger.paid == before.ledger.paid + result[at].bushels
+  }
+
   var payments = List<Deal>()
   for edit neighbor in neighbors {
     payment = neighbor.compensate(price, budget: purse)
@@ -95,10 +102,13 @@ fn buy_grain(lots: [Lot], needed: Int, edit purse: Crowns) -> List<Deal> {
 
   var purchases = lots.map(lot => Deal { bushels: 0, price: lot.price }), wanted = needed
   for at in List.filled_by(lots.size, at => at).sorted_by(at => lots[at].price) {
-    lot = lots[at]
-    bushels = min(min(wanted, lot.bushels), purse / lot.price)
-    purchases[at].bushels = bushels
-    purse -= bushels * lot.price
+    invariant purse == old purse - cost(purchases)
+
+    edit purchase = purchases[at]
+    unsold = lots[at].bushels - purchase.bushels
+    bushels = min(min(wanted, unsold), purse / purchase.price)
+    purchase.bushels += bushels
+    purse -= bushels * purchase.price
     wanted -= bushels
   }
 
