@@ -2,7 +2,17 @@
 # Plays the built game, $PROGRAM, in an empty folder.
 set -e
 
+# A seed replays a whole reign, and the game ends by itself.
 yes next | "$PROGRAM" --seed 7 > first
 yes next | "$PROGRAM" --seed 7 > second
 cmp first second
-grep -q 'week 20 of 20' first
+grep -q 'Harvest accounts, year 1' first
+grep -q 'Too few hands' first
+
+yes next | "$PROGRAM" --seed 7 --years 1 > short
+grep -q 'Your reign ends with the kingdom aloft' short
+
+# Neither a huge line nor a great many stop the game.
+{ head -c 10000000 /dev/zero | tr '\0' x; echo; yes 'look h5 3' | head -n 20000; echo next; } |
+  "$PROGRAM" | tail -n 30 > long
+grep -q 'week 2 of 20' long
