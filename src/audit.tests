@@ -88,16 +88,16 @@ fn Audit.check_accounts(edit self, page: Str) {
 
   for at, village in Village.all {
     lost = max(-@gain(village), 0)
-    arrears = @bushels_lost[at] - @bushels_paid[at]
+    prepaid = @bushels_paid[at] - @bushels_lost[at]
     printed = row(page, village.title)
     expect printed[..3] == [@harvest(village, false), @harvest(village, true), lost]
-    expect printed[3..5] == [max(arrears, 0), max(-arrears, 0)]
+    expect printed[3] == prepaid and prepaid >= 0
 
-    paid = min(max(lost + arrears, 0), @treasury / @game.grain_price())
-    expect printed[5..] == [paid, paid * @game.grain_price()]
+    paid = min(max(lost - prepaid, 0), @treasury / @game.grain_price())
+    expect printed[4..] == [paid, paid * @game.grain_price()]
     @bushels_lost[at] += lost
     @bushels_paid[at] += paid
-    @treasury -= printed[6]
+    @treasury -= printed[5]
   }
 
   for village in Village.all {

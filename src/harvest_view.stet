@@ -12,27 +12,25 @@ pub fn page(accounts: Accounts, year: Int) -> Text {
 
 fn claims(accounts: Accounts) -> Text {
   var rows: List<List<Text>> = [
-    ["Bushels", "Without you", "Reaped", "Claim", "Arrears", "Prepaid", "Paid now", "Crowns"],
+    ["Bushels", "Without you", "Reaped", "Claim", "Prepaid", "Paid now", "Crowns"],
   ]
   var remarks = ""
   for at, neighbor in accounts.neighbors {
     farm = neighbor.farm
     payment = accounts.payments[at]
-    ahead = neighbor.ledger.paid - payment.bushels - neighbor.ledger.claimed
+    prepaid = neighbor.ledger.paid - payment.bushels - neighbor.ledger.claimed
     rows.push(figures(neighbor.village.title, [
       farm.harvest_without_kingdom(),
       farm.harvest(),
       farm.loss(),
-      max(-ahead, 0),
-      max(ahead, 0),
+      prepaid,
       payment.bushels,
       payment.crowns(),
     ]))
     remarks.add(carried_forward(neighbor))
   }
 
-  unicode.format_table(rows, [:left, :right, :right, :right, :right, :right, :right, :right])
-    + remarks
+  unicode.format_table(rows, [:left, :right, :right, :right, :right, :right, :right]) + remarks
 }
 
 fn carried_forward(neighbor: Neighbor) -> Text {
@@ -103,7 +101,7 @@ table epithet(is_loved: Bool, is_rich: Bool, fed_all: Bool) -> Str {
   false | _     | false => "the Lean. Nobody ate well, above or below"
 }
 
-const loved_goodwill = 60
+const loved_goodwill = 70
 const rich_treasury = 6000
 
 pub fn verdict(game: Game) -> Text {
@@ -114,7 +112,8 @@ pub fn verdict(game: Game) -> Text {
   }
 
   friends = game.neighbors.count(neighbor => neighbor.uses_basket())
-  is_loved = game.neighbors.all(neighbor => neighbor.goodwill >= loved_goodwill)
+  mean_goodwill = game.neighbors.sum(neighbor => neighbor.goodwill) / game.neighbors.size
+  is_loved = friends == game.neighbors.size and mean_goodwill >= loved_goodwill
   name = epithet(is_loved, game.treasury >= rich_treasury, game.households == first_households)
   paragraph(
     "Your reign ends with the kingdom aloft, {game.households} households fed, {crowns(game.treasury)} in the treasury and {friends} of {game.neighbors.size} villages still using the basket. The chronicles call you {name}."

@@ -45,7 +45,7 @@ pub const rules = """
             you until next week.
   GOODWILL  Spoiled crops, unpaid grievances and rejected offers lower it. Deals
             and gifts raise it. At 0, a village leaves the basket: it won't
-            bargain or sell you grain until a spring finds it paid in full.
+            bargain or sell you grain until spring, but its claim still stands.
   HARVEST   After week 20, each household pays 80 crowns. Unpaid claims are paid
             at the market price, and then each household needs 4 bushels, which
             friends sell cheaper. The unfed leave for good. You begin with 250
