@@ -83,6 +83,8 @@ pub fn sell(
     identical(neighbor, old neighbor) and treasury == old treasury
   }
 
+  claim neighbor.ledger == old neighbor.ledger
+
   // A village pays only for bushels that it will really gain.
   claim if succeeds and result is :struck(deal) {
     0 < deal.bushels == neighbor.gain_under(sky)

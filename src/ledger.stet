@@ -1,5 +1,5 @@
-// The bushels that one village has claimed and been paid for, over the whole reign. Advances,
-// harvest payments and arrears all go through the same two totals, so none can repeat another.
+// The bushels that one village has claimed and been paid for, over the whole reign. Advances
+// and harvest payments go through the same two totals, so none can repeat another.
 
 pub type Ledger { pub readonly claimed: Int, pub readonly paid: Int }
 

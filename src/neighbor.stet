@@ -65,6 +65,9 @@ pub fn Neighbor.compensate(edit self, price: Price, budget: Int) -> Deal {
   claim @grievance() == (old self).grievance() - result.bushels
   claim @ledger.paid == old @ledger.paid + result.bushels
 
+  // No payment takes the bushels ever paid for past those that this village has lost.
+  claim result.bushels == 0 or @ledger.paid <= old @ledger.claimed + (old @farm).loss()
+
   bushels = @ledger.pay(@farm.loss(), at_most: budget / price)
   @sway(bushels / paid_bushels_per_point)
   Deal { bushels, price }
