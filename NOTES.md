@@ -20,3 +20,21 @@
 5. The harvest accounts add up: every crown that came or went is in them.
 6. A village that has left the basket neither bargains nor sells me grain.
 7. What I'm told a week will do to the fields is what it does.
+
+## Other rules that a player would notice
+The game's own `rules` page (src/manual.stet) gives the numbers, and has to change when they do.
+- The kingdom is three squares on a side, and all of it stays over the vale. Its shadow needn't.
+- It stores up to 8 power, and begins each spring full, where it spent the winter.
+- The three-week forecast is always right. Each year has two droughts and two hailstorms.
+- The basket reaches a village's houses from 7 squares away, less the height. Harvest business is
+  done at any distance.
+- Each village has a secret limit, from its character, its goodwill and the week's mood. It always
+  accepts its own terms, and takes no more than it asked even if it's offered more.
+- A payment covers as much of the grievance as the treasury can.
+- Saved bushels count against a village's loss whether they were sold, given or never bargained for.
+- A village sells at most half its wheat, and the cheapest is bought first. No grain is stored.
+- If the treasury can't meet every claim at harvest, villages are paid in alphabetical order.
+- A village that's paid in full begins the spring with at least 25 goodwill.
+- The ruler's closing title goes by whether every household was fed, whether the treasury holds
+  6,000 crowns, and whether all villages use the basket with a mean goodwill of at least 70.
+- Blank lines are ignored. `quit` or the end of input ends the game at once, with exit code 0.
