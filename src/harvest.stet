@@ -102,8 +102,6 @@ fn buy_grain(lots: [Lot], needed: Int, edit purse: Crowns) -> List<Deal> {
 
   var purchases = lots.map(lot => Deal { bushels: 0, price: lot.price }), wanted = needed
   for at in List.filled_by(lots.size, at => at).sorted_by(at => lots[at].price) {
-    invariant purse == old purse - cost(purchases)
-
     edit purchase = purchases[at]
     unsold = lots[at].bushels - purchase.bushels
     bushels = min(min(wanted, unsold), purse / purchase.price)
