@@ -1,7 +1,7 @@
 // What a week of weather and shade does to one field. A field begins the year with its full
 // promise, each week's harm comes off that, and the rest is the harvest.
 import ./calendar { Week }
-import ./shadow { Cover, Percent }
+import ./shadow { Cover, Percent, open_sky }
 import ./vale { Crop }
 import ./weather { Weather }
 
@@ -37,6 +37,16 @@ pub fn Plot.sown(crop: Crop) -> Plot {
 }
 
 pub fn Plot.grown(self, week: Week, weather: Weather, cover: Cover) -> Plot {
+  claim result.crop == @crop and result.tenths <= @tenths
+
+  // A field beneath the kingdom gets none of the week's rain, and any other gets all of it.
+  spec dried = @moisture - Int(weather.drying) * (200 - cover.shade) / 200
+  claim if cover.is_beneath {
+    result.moisture == max(dried, 0) <= @moisture
+  } else {
+    result.moisture == min(max(dried + weather.rainfall, 0), 100)
+  }
+
   moisture = moisture_after(@moisture, weather, cover)
   thirst = max(thirsty_below - moisture, 0)
   harm = thirst + match @crop {
@@ -65,4 +75,27 @@ fn wheat_harm(stage: Stage, weather: Weather, cover: Cover) -> Int {
 fn pasture_harm(weather: Weather, cover: Cover) -> Int {
   if weather != :drought { return harm_from_shade(pasture_shade_harm, weather, cover) }
   full_scorch_harm * max(cooling_shade - cover.shade, 0) / cooling_shade
+}
+
+// Shade alone never dries a field.
+pub proof fn shade_keeps_no_rain_off(plot: Plot, week: Week, weather: Weather, cover: Cover) {
+  require not cover.is_beneath
+
+  claim plot.grown(week, weather, cover).moisture >= plot.grown(week, weather, open_sky).moisture
+}
+
+// On dry soil, shade also saves some moisture, so this is about wheat that isn't thirsty.
+pub proof fn shade_spoils_ripening_wheat(plot: Plot, week: Week, cover: Cover) {
+  require plot.crop == :wheat and plot.tenths > 0 and plot.moisture >= 52
+  require week >= 13 and cover.shade > 0
+
+  claim plot.grown(week, :fair, cover).tenths < plot.grown(week, :fair, open_sky).tenths
+}
+
+pub proof fn shade_saves_pasture_in_drought(plot: Plot, week: Week, cover: Cover) {
+  require plot.crop == :pasture and cover.shade > 0
+
+  spec shaded = plot.grown(week, :drought, cover).tenths
+  spec scorched = plot.grown(week, :drought, open_sky).tenths
+  claim shaded > scorched or shaded == scorched == 0
 }

@@ -1,5 +1,3 @@
-import ./shadow { open_sky }
-
 const shaded = Cover { shade: 100, is_beneath: false }
 const roofed = Cover { shade: 0, is_beneath: true }
 

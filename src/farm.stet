@@ -90,3 +90,24 @@ pub proof fn weather_alone_is_never_claimed(
 
   claim farm.grown(week, weather, kingdom).loss() == 0
 }
+
+// In a wet week, the fields in the nine squares under the kingdom dry out. All others are watered.
+pub proof fn rain_is_blocked_just_beneath(
+  farm: Farm,
+  at: Size,
+  week: Week,
+  weather: Weather,
+  kingdom: Position,
+) {
+  require at < farm.fields.size and weather is :rain | :hail
+
+  spec square = farm.fields[at].square
+  spec before = farm.fields[at].real.moisture
+  spec after = farm.grown(week, weather, kingdom).fields[at].real.moisture
+  claim if -1 <= square.column - kingdom.center.column <= 1
+      and -1 <= square.row - kingdom.center.row <= 1 {
+    after < before or after == 0
+  } else {
+    after > before or after == 100
+  }
+}
