@@ -1,13 +1,12 @@
 // An auditor who sits beside an erratic player, and keeps separate books from what's printed.
-// It shares the game's rules for one square's shade and one field's week, and none of its sums.
+// It grows its own crops, by nature_model, and shares none of the game's sums.
 import random
-import ./crops { Plot }
 import ./game { Game }
+import ./nature_model
 import ./neighbor { Sky }
 import ./pilot { best_place }
 import ./play
-import ./shadow { open_sky }
-import ./sun { Sun }
+import ./shadow { Cover }
 import ./vale { Village, all_squares }
 
 type Audit {
@@ -39,10 +38,15 @@ fn Audit.harvest(self, village: Village, has_kingdom: Bool) -> Int {
     :field(owner, crop) = square.ground() else continue
     if owner != village { continue }
 
-    var plot = Plot.sown(crop)
+    var plot = nature_model.sown(crop)
     for sky in @skies {
-      cover = if has_kingdom { sky.kingdom.cover(square, Sun.in_week(sky.week)) } else { open_sky }
-      plot = plot.grown(sky.week, sky.weather, cover)
+      cover = if has_kingdom {
+        nature_model.cover(sky.kingdom, square, sky.week)
+      } else {
+        Cover { shade: 0, is_beneath: false }
+      }
+
+      plot = nature_model.grown(plot, sky.week, sky.weather, cover)
     }
 
     tenths += plot.tenths

@@ -1,3 +1,5 @@
+import ./nature_model
+
 const shaded = Cover { shade: 100, is_beneath: false }
 const roofed = Cover { shade: 0, is_beneath: true }
 
@@ -41,4 +43,19 @@ test "no week adds to a crop, or waters it beneath the kingdom" (
   after = plot.grown(week, weather, cover)
   expect after.tenths <= plot.tenths
   if cover.is_beneath { expect after.moisture <= plot.moisture }
+}
+
+test "a field's week agrees with the model, under every sky" {
+  crop = each(Crop.all)
+  expect Plot.sown(crop) == nature_model.sown(crop)
+
+  plot = Plot { crop, moisture: each(0, 25, 50, 100), tenths: each(30, 1000) }
+  weather = each(Weather.all)
+  is_beneath = each(false, true)
+  for week in 1..=20 {
+    for shade in 0..=100 {
+      cover = Cover { shade, is_beneath }
+      expect plot.grown(week, weather, cover) == nature_model.grown(plot, week, weather, cover)
+    }
+  }
 }

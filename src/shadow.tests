@@ -1,5 +1,6 @@
 import ./calendar { Week }
 import ./helpers { over, square_at }
+import ./nature_model
 import ./vale { all_squares }
 
 fn shades(position: Position, week: Week) -> List<Int> {
@@ -24,4 +25,17 @@ test "a higher kingdom casts a wider, thinner shadow" {
 test "a shadow that lies within the vale takes nine squares' light, less rounding" {
   all = shades(over("G8", each(1, 2)), each(1..=20))
   expect 900 - all.count(shade => shade > 0) <= all.sum() <= 900
+}
+
+test "every square's cover agrees with the model's rays, from every place and in every week" {
+  week = each(1..=20)
+  squares = all_squares()
+  for center in squares.filter_map(square => Center.of(square)) {
+    for height in 1..=4 {
+      kingdom = Position { center, height }
+      for square in squares {
+        expect kingdom.cover(square, Sun.in_week(week)) == nature_model.cover(kingdom, square, week)
+      }
+    }
+  }
 }
