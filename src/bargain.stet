@@ -27,7 +27,17 @@ pub type Outcome = struck(Deal) | rejected(was_close: Bool)
 
 pub fn reach(height: Height) -> Int { rope_length - height }
 
+pub spec fn will_talk(neighbor: Neighbor, kingdom: Position) -> Bool {
+  squares = 7 - kingdom.height
+  neighbor.goodwill > 0
+    and neighbor.refusals_this_week < 2
+    and -squares <= neighbor.village.home.column - kingdom.center.column <= squares
+    and -squares <= neighbor.village.home.row - kingdom.center.row <= squares
+}
+
 pub fn silence(neighbor: Neighbor, kingdom: Position) -> Silence? {
+  claim (result is none) == will_talk(neighbor, kingdom)
+
   if not neighbor.uses_basket() { return :left_basket }
   if kingdom.center.steps_to(neighbor.village.home) > reach(kingdom.height) { return :out_of_reach }
   if neighbor.refusals_this_week >= max_refusals { return :walked_away }
@@ -55,6 +65,17 @@ pub fn pay(
         and treasury == old treasury - deal.bushels * deal.price
       :rejected(_) => neighbor.ledger == old neighbor.ledger and treasury == old treasury
     }
+  }
+
+  // An offer that reaches the limit is taken, for as much of the grievance as the treasury covers.
+  spec offered = min(offer else terms.opening, terms.opening)
+  claim succeeds
+    == (will_talk(old neighbor, sky.kingdom)
+      and (old neighbor).grievance() > 0
+      and offered <= old treasury)
+  claim if succeeds { (result is :struck(_)) == (offered >= terms.limit) }
+  claim if succeeds and result is :struck(deal) {
+    deal.price == offered and (neighbor.grievance() == 0 or treasury < deal.price)
   }
 
   if silence(neighbor, sky.kingdom) is some(reason) { fail reason }
@@ -90,6 +111,19 @@ pub fn sell(
     0 < deal.bushels == neighbor.gain_under(sky)
       and neighbor.has_bought_this_week
       and treasury == old treasury + deal.bushels * deal.price
+  }
+
+  // A demand that's within the limit is met.
+  spec demanded = demand else terms.opening
+  claim succeeds
+    == (will_talk(old neighbor, sky.kingdom)
+      and not old neighbor.has_bought_this_week
+      and (old neighbor).gain_under(sky) > 0)
+  claim if succeeds {
+    match result {
+      :struck(deal) => deal.price == demanded <= terms.limit
+      :rejected(_) => demanded > terms.limit and treasury == old treasury
+    }
   }
 
   if silence(neighbor, sky.kingdom) is some(reason) { fail reason }

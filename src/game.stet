@@ -1,6 +1,6 @@
 // The state of a reign, and the orders that change it.
 import random
-import ./bargain { Crowns, Outcome }
+import ./bargain { Crowns, Outcome, will_talk }
 import ./calendar { Week, last_week }
 import ./flight { Flight }
 import ./harvest { Accounts, Households, bushels_per_household }
@@ -29,6 +29,8 @@ pub type Game {
   pub readonly neighbors: List<Neighbor>,   // In the order of Village.all.
   pub readonly accounts: Accounts? = none,  // These are here from harvest until spring.
 }
+  claim @neighbors.size == Village.all.size
+  claim every at, neighbor in @neighbors { Int(neighbor.village) == at }
 
 pub fn Game.new(seed: Int, years: Years) -> Game {
   Game {
@@ -59,6 +61,18 @@ pub fn Game.stance(self, village: Village) -> Stance {
 pub fn Game.fly(edit self, target: Position) { @flight.fly(target) }
 
 pub fn Game.pay(edit self, village: Village, offer: Price?) -> Outcome {
+  // A village accepts its own terms, which are the market price, and never takes more.
+  spec before = (old self).neighbor(village)
+  spec asked = (old self).grain_price()
+  claim if will_talk(before, old @flight.position)
+      and before.grievance() > 0
+      and asked <= old @treasury
+      and (offer else asked) >= asked {
+    succeeds and result is :struck(deal) and deal.price == asked
+  }
+
+  claim if succeeds and result is :struck(deal) { 1 <= deal.price <= asked }
+
   sky = @sky()
   terms = @stance(village).damages
   outcome = bargain.pay(edit @neighbors[Int(village)], edit @treasury, sky, terms, offer)
@@ -67,6 +81,19 @@ pub fn Game.pay(edit self, village: Village, offer: Price?) -> Outcome {
 }
 
 pub fn Game.sell(edit self, village: Village, demand: Crowns?) -> Outcome {
+  // A village accepts its own terms, which are half the market price, and never pays over that
+  // price.
+  spec before = (old self).neighbor(village)
+  spec offered = (old self).grain_price() / 2
+  claim if will_talk(before, old @flight.position)
+      and not before.has_bought_this_week
+      and before.gain_under((old self).sky()) > 0
+      and (demand else offered) <= offered {
+    succeeds and result is :struck(deal) and deal.price == (demand else offered)
+  }
+
+  claim if succeeds and result is :struck(deal) { 0 <= deal.price <= (old self).grain_price() }
+
   sky = @sky()
   terms = @stance(village).fee
   outcome = bargain.sell(edit @neighbors[Int(village)], edit @treasury, sky, terms, demand)
