@@ -38,6 +38,24 @@ pub fn reckon(
   claim result.closing
     == result.opening + result.rents - cost(result.payments) - cost(result.purchases)
 
+  // Only unpaid bushels are paid for, and each is then marked as paid.
+  claim result.payments.size == result.neighbors.size == neighbors.size
+  claim every at, before in neighbors {
+    is_settlement(before, result.payments[at], result.neighbors[at])
+      and result.payments[at].price == grain_price
+  }
+
+  // If the treasury and the rents can meet every claim, none is left unpaid.
+  spec funds = treasury + households * 80
+  claim if bushels_owed(neighbors) * grain_price <= funds {
+    every neighbor in result.neighbors { neighbor.owed() == 0 }
+  }
+
+  // Claims are paid in order and before bread, so a village goes short only if the crowns ran out.
+  claim every at, neighbor in result.neighbors {
+    neighbor.owed() == 0 or funds - cost(result.payments[..at + 1]) < grain_price
+  }
+
   // No grain comes from a village that has left the basket.
   claim result.purchases.size == result.neighbors.size
   claim every at, neighbor in result.neighbors {
@@ -65,18 +83,47 @@ pub fn reckon(
 
 spec fn cost(deals: [Deal]) -> Int { deals.sum(deal => deal.bushels * deal.price) }
 
+pub spec fn bushels_owed(neighbors: [Neighbor]) -> Int {
+  claim result >= 0
+
+  neighbors.sum(neighbor => neighbor.owed())
+}
+
+// The payment is for bushels that were owed, and is entered in the ledger. It leaves the crops and
+// the claims as they were, and brings no village back to the basket.
+pub spec fn is_settlement(before: Neighbor, payment: Deal, after: Neighbor) -> Bool {
+  0 <= payment.bushels <= before.owed()
+    and after.ledger.paid == before.ledger.paid + payment.bushels
+    and after.ledger.claimed == before.ledger.claimed
+    and after.village == before.village
+    and after.farm == before.farm
+    and after.uses_basket() == before.uses_basket()
+}
+
 fn pay_claims(edit neighbors: List<Neighbor>, price: Price, edit purse: Crowns) -> List<Deal> {
   claim purse == old purse - cost(result)
 
   // Only unpaid bushels are paid for, and each is then marked as paid.
   claim result.size == neighbors.size == (old neighbors).size
   claim every at, before in old neighbors {
-    result[at].bushels <= before.grievance()
-      and neighbors[at].ledger.paid == before.ledger.paid + result[at].bushels
+    is_settlement(before, result[at], neighbors[at]) and result[at].price == price
+  }
+
+  claim every at, neighbor in neighbors {
+    neighbor.owed() == 0 or old purse - cost(result[..at + 1]) < price
+  }
+
+  claim if bushels_owed(old neighbors) * price <= old purse {
+    every neighbor in neighbors { neighbor.owed() == 0 }
   }
 
   var payments = List<Deal>()
-  for edit neighbor in neighbors {
+  for at, edit neighbor in neighbors {
+    invariant if bushels_owed(old neighbors) * price <= old purse {
+      bushels_owed((old neighbors)[at..]) * price <= purse
+        and every done in 0..at { neighbors[done].owed() == 0 }
+    }
+
     payment = neighbor.compensate(price, budget: purse)
     purse -= payment.crowns()
     payments.push(payment)

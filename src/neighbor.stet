@@ -39,10 +39,23 @@ pub fn Neighbor.new(village: Village) -> Neighbor { Neighbor { village, farm: Fa
 
 pub fn Neighbor.uses_basket(self) -> Bool { @goodwill > 0 }
 
-// The lost bushels that haven't been paid for.
-pub fn Neighbor.grievance(self) -> Int { @ledger.unpaid(@farm.loss()) }
+// The claims of past years, and what the standing crop has lost.
+pub spec fn Neighbor.lost_so_far(self) -> Int { @ledger.claimed + @farm.loss() }
 
-pub fn Neighbor.credit(self) -> Int { @ledger.credit(@farm.loss()) }
+pub spec fn Neighbor.owed(self) -> Int { max(@lost_so_far() - @ledger.paid, 0) }
+
+// The lost bushels that haven't been paid for.
+pub fn Neighbor.grievance(self) -> Int {
+  claim result == @owed()
+
+  @ledger.unpaid(@farm.loss())
+}
+
+pub fn Neighbor.credit(self) -> Int {
+  claim result == max(@ledger.paid - @lost_so_far(), 0)
+
+  @ledger.credit(@farm.loss())
+}
 
 // The bushels that a week under this sky would save, less those that it would spoil.
 pub fn Neighbor.gain_under(self, sky: Sky) -> Int {
