@@ -34,7 +34,7 @@ pub fn reckon(
   households: Households,
 ) -> Accounts {
   // Every crown that came or went is in the accounts.
-  claim result.opening == treasury
+  claim result.opening == treasury and result.rents == households * 80
   claim result.closing
     == result.opening + result.rents - cost(result.payments) - cost(result.purchases)
 
@@ -60,6 +60,20 @@ pub fn reckon(
   claim result.purchases.size == result.neighbors.size
   claim every at, neighbor in result.neighbors {
     neighbor.uses_basket() or result.purchases[at].bushels == 0
+  }
+
+  // A village sells at most half its wheat, and the kingdom buys no more than it eats.
+  spec bread = result.purchases.sum(deal => deal.bushels)
+  claim 0 <= bread <= households * 4
+  claim every at, deal in result.purchases {
+    0 <= deal.bushels <= result.neighbors[at].farm.wheat() / 2
+  }
+
+  // Nobody goes hungry while there's grain for sale that the treasury could buy.
+  claim bread == households * 4 or every at, deal in result.purchases {
+    not result.neighbors[at].uses_basket()
+      or deal.bushels == result.neighbors[at].farm.wheat() / 2
+      or result.closing < deal.price
   }
 
   rents = households * rent_per_household
@@ -145,16 +159,40 @@ fn buy_grain(lots: [Lot], needed: Int, edit purse: Crowns) -> List<Deal> {
 
   claim purse == old purse - cost(result)
   claim result.size == lots.size
-  claim every at, deal in result { 0 <= deal.bushels <= lots[at].bushels }
+  claim every at, deal in result {
+    0 <= deal.bushels <= lots[at].bushels and deal.price == lots[at].price
+  }
+
+  spec bought = result.sum(deal => deal.bushels)
+  claim 0 <= bought <= needed
+  claim bought == needed
+    or every at, deal in result { deal.bushels == lots[at].bushels or purse < deal.price }
 
   var purchases = lots.map(lot => Deal { bushels: 0, price: lot.price }), wanted = needed
-  for at in List.filled_by(lots.size, at => at).sorted_by(at => lots[at].price) {
+  sellers = List.filled_by(lots.size, at => at)
+  prove every at in 0..lots.size { sellers[at] == at and sellers.has(at) }
+  cheapest_first = sellers.sorted_by(at => lots[at].price)
+  prove every at in 0..lots.size { cheapest_first.has(at) }
+  for turn, at in cheapest_first {
+    invariant wanted == needed - purchases.sum(deal => deal.bushels)
+    invariant every seller, deal in purchases { deal.price == lots[seller].price }
+    invariant wanted == 0 or every done in 0..lots.size {
+      not cheapest_first[..turn].has(done)
+        or purchases[done].bushels == lots[done].bushels
+        or purse < lots[done].price
+    }
+
     edit purchase = purchases[at]
     unsold = lots[at].bushels - purchase.bushels
     bushels = min(min(wanted, unsold), purse / purchase.price)
     purchase.bushels += bushels
     purse -= bushels * purchase.price
     wanted -= bushels
+  }
+
+  prove cheapest_first[..cheapest_first.size] == cheapest_first
+  prove wanted == 0 or every done in 0..lots.size {
+    purchases[done].bushels == lots[done].bushels or purse < lots[done].price
   }
 
   purchases
