@@ -32,6 +32,36 @@ pub type Game {
   claim @neighbors.size == Village.all.size
   claim every at, neighbor in @neighbors { Int(neighbor.village) == at }
 
+  // Each year has its own weather, which nothing that the player does can change.
+  claim @year_weather == weather.for_year(@seed, @year)
+
+  // Shade that has been sold stays where it was sold.
+  claim every neighbor in @neighbors {
+    if neighbor.has_bought_this_week { @flight.is_moored and @accounts is none }
+  }
+
+  claim every method {
+    if any neighbor in old @neighbors { neighbor.has_bought_this_week } {
+      @flight.position == old @flight.position
+    }
+  }
+
+  // Until the week ends, no crop grows, no sale is forgotten and no power comes back.
+  claim every pub method except [end_week, begin_year] {
+    @year == old @year
+      and @week == old @week
+      and @flight.power <= old @flight.power
+      and every at, before in old @neighbors {
+        @neighbors[at].farm == before.farm
+          and (@neighbors[at].has_bought_this_week or not before.has_bought_this_week)
+      }
+  }
+
+  // Only spring brings a village back to the basket.
+  claim every method except [begin_year] {
+    every at, before in old @neighbors { before.uses_basket() or not @neighbors[at].uses_basket() }
+  }
+
 pub fn Game.new(seed: Int, years: Years) -> Game {
   Game {
     seed,
@@ -43,6 +73,9 @@ pub fn Game.new(seed: Int, years: Years) -> Game {
 }
 
 pub fn Game.sky(self) -> Sky {
+  claim result.week == @week and result.kingdom == @flight.position
+  claim @year_weather.get(@week - 1) == result.weather
+
   Sky { week: @week, weather: @year_weather[@week - 1], kingdom: @flight.position }
 }
 
@@ -58,9 +91,21 @@ pub fn Game.stance(self, village: Village) -> Stance {
   market.stance(village, @grain_price(), @neighbor(village).goodwill, rng.between(0, max_mood))
 }
 
-pub fn Game.fly(edit self, target: Position) { @flight.fly(target) }
+pub fn Game.fly(edit self, target: Position) {
+  proved require @accounts is none
+
+  spec cost = (old @flight).cost_to(target)
+  claim succeeds == (not old @flight.is_moored and cost <= old @flight.power)
+  claim if succeeds {
+    @flight.position == target and @flight.power == old @flight.power - cost
+  }
+
+  @flight.fly(target)
+}
 
 pub fn Game.pay(edit self, village: Village, offer: Price?) -> Outcome {
+  proved require @accounts is none
+
   // A village accepts its own terms, which are the market price, and never takes more.
   spec before = (old self).neighbor(village)
   spec asked = (old self).grain_price()
@@ -72,6 +117,7 @@ pub fn Game.pay(edit self, village: Village, offer: Price?) -> Outcome {
   }
 
   claim if succeeds and result is :struck(deal) { 1 <= deal.price <= asked }
+  claim if not will_talk(before, old @flight.position) { fails }
 
   sky = @sky()
   terms = @stance(village).damages
@@ -81,6 +127,8 @@ pub fn Game.pay(edit self, village: Village, offer: Price?) -> Outcome {
 }
 
 pub fn Game.sell(edit self, village: Village, demand: Crowns?) -> Outcome {
+  proved require @accounts is none
+
   // A village accepts its own terms, which are half the market price, and never pays over that
   // price.
   spec before = (old self).neighbor(village)
@@ -94,6 +142,15 @@ pub fn Game.sell(edit self, village: Village, demand: Crowns?) -> Outcome {
 
   claim if succeeds and result is :struck(deal) { 0 <= deal.price <= (old self).grain_price() }
 
+  // It pays for what this week will bring it with the kingdom where it is now.
+  claim if succeeds and result is :struck(deal) {
+    deal.bushels == before.gain_under((old self).sky())
+      and @flight.position == old @flight.position
+      and @neighbor(village).has_bought_this_week
+  }
+
+  claim if not will_talk(before, old @flight.position) or before.has_bought_this_week { fails }
+
   sky = @sky()
   terms = @stance(village).fee
   outcome = bargain.sell(edit @neighbors[Int(village)], edit @treasury, sky, terms, demand)
@@ -104,6 +161,20 @@ pub fn Game.sell(edit self, village: Village, demand: Crowns?) -> Outcome {
 pub fn Game.end_week(edit self) {
   require @accounts is none
 
+  // Every farm grows by one week, under the sky that was shown and bargained over.
+  spec shown = (old self).sky()
+  claim every at, before in old @neighbors {
+    @neighbors[at].farm == before.farm.grown(shown.week, shown.weather, shown.kingdom)
+      and @neighbors[at].farm.gain() == before.farm.gain() + before.gain_under(shown)
+  }
+
+  claim @year == old @year and @flight.position == old @flight.position and not @flight.is_moored
+  claim if old @week < 20 {
+    @week == old @week + 1 and @accounts is none
+  } else {
+    @accounts is not none
+  }
+
   sky = @sky()
   for edit neighbor in @neighbors { neighbor.pass_week(sky) }
   @flight.pass_week()
@@ -111,6 +182,8 @@ pub fn Game.end_week(edit self) {
 }
 
 fn Game.reap(edit self) {
+  proved require @accounts is none and not @flight.is_moored
+
   accounts = harvest.reckon(@neighbors, @grain_price(), @treasury, @households)
   @neighbors = accounts.neighbors
   @treasury = accounts.closing
@@ -126,6 +199,17 @@ pub fn Game.is_over(self) -> Bool {
 
 pub fn Game.begin_year(edit self) {
   require @accounts is not none
+
+  // The kingdom begins the spring with full power, where it spent the winter.
+  claim @year == old @year + 1 and @week == 1 and @accounts is none
+  claim @flight.position == old @flight.position and @flight.power == 8 and not @flight.is_moored
+
+  // Each village sows afresh, and is owed just what the harvest left unpaid.
+  claim every at, before in old @neighbors {
+    @neighbors[at].owed() == before.owed()
+      and (before.owed() > 0 or @neighbors[at].goodwill == max(before.goodwill, 25))
+      and every field in @neighbors[at].farm.fields { field.real == field.without_kingdom }
+  }
 
   @year += 1
   @week = 1
