@@ -1,9 +1,10 @@
 // The state of a reign, and the orders that change it.
 import random
 import ./bargain { Crowns, Outcome, will_talk }
+import ./books { Books }
 import ./calendar { Week, last_week }
 import ./flight { Flight }
-import ./harvest { Accounts, Households, bushels_per_household }
+import ./harvest { Accounts, Households, bushels_per_household, cost }
 import ./market { Price, Stance, max_mood }
 import ./neighbor { Neighbor, Sky }
 import ./shadow { Position }
@@ -28,9 +29,28 @@ pub type Game {
   pub readonly flight: Flight,
   pub readonly neighbors: List<Neighbor>,   // In the order of Village.all.
   pub readonly accounts: Accounts? = none,  // These are here from harvest until spring.
+  books: ProofOnly<Books> = proof_only(Books.blank(Village.all.size)),
 }
-  claim @neighbors.size == Village.all.size
+  claim @neighbors.size == @books.tallies.size == Village.all.size
   claim every at, neighbor in @neighbors { Int(neighbor.village) == at }
+
+  // No lost bushel is paid for twice in a whole reign, and no payment or claim is ever forgotten.
+  claim every tally in @books.tallies { tally.pays_nothing_twice() }
+  claim every at, tally in @books.tallies {
+    @neighbors[at].ledger.paid == tally.bushels()
+      and @neighbors[at].ledger.claimed == tally.claims.sum()
+      and tally.claims.size == @year - 1
+  }
+
+  // No crown comes or goes without being in the books.
+  claim @treasury == first_treasury + @books.balance()
+
+  // All winter, things stand as the accounts say, so the harvest's payments reach the spring.
+  claim if @accounts is some(accounts) {
+    accounts.neighbors == @neighbors
+      and accounts.closing == @treasury
+      and accounts.purchases.sum(deal => deal.bushels) / 4 == @households
+  }
 
   // Each year has its own weather, which nothing that the player does can change.
   claim @year_weather == weather.for_year(@seed, @year)
@@ -81,7 +101,13 @@ pub fn Game.sky(self) -> Sky {
 
 pub fn Game.neighbor(self, village: Village) -> read Neighbor { @neighbors[Int(village)] }
 
+spec fn market_price(neighbors: [Neighbor]) -> Int {
+  16 + neighbors.sum(neighbor => neighbor.farm.wheat_shortage()) / 250
+}
+
 pub fn Game.grain_price(self) -> Price {
+  claim result == market_price(@neighbors)
+
   market.grain_price(@neighbors.sum(neighbor => neighbor.farm.wheat_shortage()))
 }
 
@@ -122,6 +148,10 @@ pub fn Game.pay(edit self, village: Village, offer: Price?) -> Outcome {
   sky = @sky()
   terms = @stance(village).damages
   outcome = bargain.pay(edit @neighbors[Int(village)], edit @treasury, sky, terms, offer)
+  if outcome is :struck(deal) {
+    @books = proof_only(@books.with_payment(Int(village), deal, before.farm.loss()))
+  }
+
   @flight.moor()
   outcome
 }
@@ -154,6 +184,7 @@ pub fn Game.sell(edit self, village: Village, demand: Crowns?) -> Outcome {
   sky = @sky()
   terms = @stance(village).fee
   outcome = bargain.sell(edit @neighbors[Int(village)], edit @treasury, sky, terms, demand)
+  if outcome is :struck(deal) { @books = proof_only(@books.with_sale(deal)) }
   @flight.moor()
   outcome
 }
@@ -175,6 +206,27 @@ pub fn Game.end_week(edit self) {
     @accounts is not none
   }
 
+  // The accounts run from the treasury as it was to the treasury as it is.
+  spec funds = old @treasury + old @households * 80
+  claim if @accounts is some(accounts) {
+    accounts.opening == old @treasury
+      and accounts.opening + accounts.rents == funds
+      and @treasury == funds - cost(accounts.payments) - cost(accounts.purchases)
+  } else {
+    @treasury == old @treasury and @households == old @households
+  }
+
+  // Claims are paid at the market price, and one is left unpaid only if the crowns ran out on it.
+  claim if @accounts is some(accounts) {
+    accounts.grain_price == market_price(@neighbors)
+      and accounts.payments.size == @neighbors.size
+      and every at, neighbor in @neighbors {
+        accounts.payments[at].price == accounts.grain_price
+          and (neighbor.owed() == 0
+            or funds - cost(accounts.payments[..at + 1]) < accounts.grain_price)
+      }
+  }
+
   sky = @sky()
   for edit neighbor in @neighbors { neighbor.pass_week(sky) }
   @flight.pass_week()
@@ -184,7 +236,15 @@ pub fn Game.end_week(edit self) {
 fn Game.reap(edit self) {
   proved require @accounts is none and not @flight.is_moored
 
+  claim @accounts is some(accounts) and accounts.grain_price == market_price(@neighbors)
+  claim every at, before in old @neighbors { @neighbors[at].farm == before.farm }
+
   accounts = harvest.reckon(@neighbors, @grain_price(), @treasury, @households)
+  prove accounts.neighbors.map(neighbor => neighbor.farm)
+    == @neighbors.map(neighbor => neighbor.farm)
+  prove accounts.neighbors.sum(neighbor => neighbor.farm.wheat_shortage())
+    == @neighbors.sum(neighbor => neighbor.farm.wheat_shortage())
+  @books = proof_only(@books.with_harvest(accounts))
   @neighbors = accounts.neighbors
   @treasury = accounts.closing
   @households = accounts.bread_bought() / bushels_per_household
@@ -211,6 +271,7 @@ pub fn Game.begin_year(edit self) {
       and every field in @neighbors[at].farm.fields { field.real == field.without_kingdom }
   }
 
+  @books = proof_only(@books.with_claims(@neighbors))
   @year += 1
   @week = 1
   @year_weather = weather.for_year(@seed, @year)

@@ -95,7 +95,7 @@ pub fn reckon(
   }
 }
 
-spec fn cost(deals: [Deal]) -> Int { deals.sum(deal => deal.bushels * deal.price) }
+pub spec fn cost(deals: [Deal]) -> Int { deals.sum(deal => deal.bushels * deal.price) }
 
 pub spec fn bushels_owed(neighbors: [Neighbor]) -> Int {
   claim result >= 0

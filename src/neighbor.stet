@@ -100,7 +100,11 @@ pub fn Neighbor.refuse(edit self) {
 pub fn Neighbor.pass_week(edit self, sky: Sky) {
   // The week does what was foretold, and no payment is forgotten.
   claim @farm.gain() == (old @farm).gain() + (old self).gain_under(sky)
+  claim @farm == (old @farm).grown(sky.week, sky.weather, sky.kingdom)
   claim @ledger == old @ledger
+
+  // Talks begin afresh, but not with a village that has left the basket.
+  claim @refusals_this_week == 0 and not @has_bought_this_week and @goodwill <= old @goodwill
 
   spoiled = max(-@gain_under(sky), 0)
   @sway(-(spoiled / spoiled_bushels_per_point + @grievance() / unpaid_bushels_per_point))

@@ -1,0 +1,95 @@
+// A reign's books, which exist only in proofs. They're written up from the deals that the player is
+// told of and from the harvests, and never from the ledgers or the treasury that they're to check.
+import ./harvest { Accounts, cost }
+import ./neighbor { Deal, Neighbor }
+
+// `lost_by_then` is all that the village had lost in the reign when it was paid.
+pub spec data Receipt { deal: Deal, lost_by_then: Int }
+
+// One village's page. `claims` has the loss at each past year's harvest.
+pub spec data Tally { receipts: List<Receipt>, claims: List<Int> }
+
+// `income` is rents and fees for shade. The tallies are in the order of Village.all.
+pub spec data Books { tallies: List<Tally>, income: Int, spent_on_grain: Int }
+
+pub spec fn Tally.bushels(self) -> Int { @receipts.sum(receipt => receipt.deal.bushels) }
+
+pub spec fn Tally.crowns(self) -> Int {
+  @receipts.sum(receipt => receipt.deal.bushels * receipt.deal.price)
+}
+
+// No payment, together with all those before it, is for more bushels than had been lost by then.
+pub spec fn Tally.pays_nothing_twice(self) -> Bool {
+  every at, receipt in @receipts {
+    receipt.deal.bushels == 0
+      or 0
+        < receipt.deal.bushels
+        <= receipt.lost_by_then - @receipts[..at].sum(earlier => earlier.deal.bushels)
+  }
+}
+
+pub spec fn Tally.with_payment(self, deal: Deal, standing_loss: Int) -> Tally {
+  receipt = Receipt { deal, lost_by_then: @claims.sum() + standing_loss }
+  Tally { receipts: @receipts + [receipt], claims: @claims }
+}
+
+pub spec fn Books.blank(villages: Size) -> Books {
+  Books {
+    tallies: range_list(0, villages).map(_ => Tally { receipts: [], claims: [] }),
+    income: 0,
+    spent_on_grain: 0,
+  }
+}
+
+pub spec fn Books.balance(self) -> Int {
+  @income - @spent_on_grain - @tallies.sum(tally => tally.crowns())
+}
+
+pub spec fn Books.with_payment(self, at: Int, deal: Deal, standing_loss: Int) -> Books {
+  require 0 <= at < @tallies.size
+
+  Books {
+    ..self,
+    tallies: @tallies.with_item_at(at, @tallies[at].with_payment(deal, standing_loss)),
+  }
+}
+
+pub spec fn Books.with_sale(self, deal: Deal) -> Books {
+  Books { ..self, income: @income + deal.bushels * deal.price }
+}
+
+pub spec fn Books.with_harvest(self, accounts: Accounts) -> Books {
+  require accounts.payments.size == accounts.neighbors.size == @tallies.size
+
+  claim result.balance()
+      == @balance() + accounts.rents - cost(accounts.payments) - cost(accounts.purchases) by {
+    payments_add_up(@tallies, accounts.payments, result.tallies)
+  }
+
+  Books {
+    tallies: range_list(0, @tallies.size).map(
+      at => @tallies[at].with_payment(accounts.payments[at], accounts.neighbors[at].farm.loss())
+    ),
+    income: @income + accounts.rents,
+    spent_on_grain: @spent_on_grain + cost(accounts.purchases),
+  }
+}
+
+pub spec fn Books.with_claims(self, neighbors: [Neighbor]) -> Books {
+  require neighbors.size == @tallies.size
+
+  tallies = range_list(0, @tallies.size)
+    .map(at => Tally { ..@tallies[at], claims: @tallies[at].claims + [neighbors[at].farm.loss()] })
+  Books { ..self, tallies }
+}
+
+proof fn payments_add_up(before: [Tally], payments: [Deal], after: [Tally]) {
+  require before.size == payments.size == after.size
+  require every at, deal in payments {
+    after[at].crowns() == before[at].crowns() + deal.bushels * deal.price
+  }
+
+  claim after.sum(tally => tally.crowns()) == before.sum(tally => tally.crowns()) + cost(payments)
+
+  if payments.size > 0 { payments_add_up(before[1..], payments[1..], after[1..]) }
+}
