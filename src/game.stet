@@ -144,6 +144,7 @@ pub fn Game.pay(edit self, village: Village, offer: Price?) -> Outcome {
 
   claim if succeeds and result is :struck(deal) { 1 <= deal.price <= asked }
   claim if not will_talk(before, old @flight.position) { fails }
+  claim if succeeds { @flight.is_moored }
 
   sky = @sky()
   terms = @stance(village).damages
@@ -180,6 +181,7 @@ pub fn Game.sell(edit self, village: Village, demand: Crowns?) -> Outcome {
   }
 
   claim if not will_talk(before, old @flight.position) or before.has_bought_this_week { fails }
+  claim if succeeds { @flight.is_moored }
 
   sky = @sky()
   terms = @stance(village).fee

@@ -29,6 +29,17 @@ fn obey(edit game: Game, order: Command) -> Reply {
   // An order that can't be obeyed costs nothing.
   claim if fails { identical(game, old game) }
 
+  // Looking is free, and nothing can be done in winter but to wait for spring.
+  claim if order is :look(_) | :survey | :help | :rules | :quit { identical(game, old game) }
+  claim if old game.accounts is not none and order is not :next { identical(game, old game) }
+
+  // Only `fly` moves the kingdom, and only `next` unmoors it.
+  claim if order is not :fly(_) or old game.flight.is_moored {
+    game.flight.position == old game.flight.position
+  }
+
+  claim if order is not :next and old game.flight.is_moored { game.flight.is_moored }
+
   text = match order {
     :help => "{manual.orders}"
     :rules => "{manual.rules}"
