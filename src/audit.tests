@@ -200,12 +200,13 @@ fn Audit.check_accounts(edit self, page: Str) {
   expect row(page, "Claims, at the market price of {grain_price}")
     == [grain_price, @treasury - funds]
 
-  var bread = 0, spent = 0
+  var bread = 0, spent = 0, goodwills = List<Int>()
   for village in Village.all {
     [for_sale, price, bought, crowns, goodwill] =
       row(grain_table, village.title) else panic("short row")
     expect bought <= for_sale and crowns == bought * price
     expect for_sale == if goodwill > 0 { @wheat(village) / 2 } else { 0 }
+    goodwills.push(goodwill)
     bread += bought
     spent += crowns
   }
@@ -215,6 +216,7 @@ fn Audit.check_accounts(edit self, page: Str) {
   expect row(page, "Crowns left") == [@treasury]
   expect page.lines().has("== Harvest accounts, year {@year} ==")
   @check_bread(page, bread)
+  if @year == 3 and @households >= 150 { @check_verdict(page, goodwills) }
 }
 
 fn Audit.check_bread(edit self, page: Str, bread: Int) {
@@ -230,6 +232,23 @@ fn Audit.check_bread(edit self, page: Str, bread: Int) {
 
   expect page.contains("Too few hands") == (@households < 150)
   expect page.ends_with("Type next for spring.") == (@households >= 150 and @year < 3)
+}
+
+fn Audit.check_verdict(self, page: Str, goodwills: [Int]) {
+  friends = goodwills.count(goodwill => goodwill > 0)
+  is_loved = friends == 5 and goodwills.sum() >= 350
+  (if_loved, otherwise) = if @households < 250 {
+    ("Well-Meaning", "Lean")
+  } else if @treasury < 6000 {
+    ("Open-Handed", "Passing Weather")
+  } else {
+    ("Welcome Cloud", "Long Shadow")
+  }
+
+  unwrapped = page.replace("\n", " ")
+  (_, some(verdict)) = unwrapped.cut_text("Your reign ends") else panic("no verdict")
+  expect numbers(verdict) == [@households, @treasury, friends, 5]
+  expect verdict.contains("call you the {if is_loved { if_loved } else { otherwise }}.")
 }
 
 // The player steers at random one week in `blunder_odds`.

@@ -1,4 +1,5 @@
 // Whole reigns, played by simple rulers, to show that skill is what wins.
+import ./helpers { over }
 import ./pilot { best_place }
 
 type Ruler = idle | aloof | trader | haggler | giver
@@ -30,6 +31,19 @@ fn reign(ruler: Ruler, seed: Int) -> Game {
   }
 
   game
+}
+
+test "each spring brings new weather, and finds the kingdom where it was left" {
+  var game = Game.new(1, 3)
+  first_weather = game.year_weather
+  while game.week < 20 { game.end_week() }
+  game.fly(over("F8", 4))
+  game.end_week()
+  expect game.flight.power == 4
+
+  game.begin_year()
+  expect game.year_weather != first_weather
+  expect game.flight.position == over("F8", 4) and game.flight.power == 8
 }
 
 test "a ruler who does nothing loses the kingdom" { expect reign(:idle, each(0..8)).is_deserted() }

@@ -104,6 +104,12 @@ table epithet(is_loved: Bool, is_rich: Bool, fed_all: Bool) -> Str {
 const loved_goodwill = 70
 const rich_treasury = 6000
 
+fn closing_title(neighbors: [Neighbor], crowns_left: Int, households: Int) -> Text {
+  mean_goodwill = neighbors.sum(neighbor => neighbor.goodwill) / neighbors.size
+  is_loved = neighbors.all(neighbor => neighbor.uses_basket()) and mean_goodwill >= loved_goodwill
+  epithet(is_loved, crowns_left >= rich_treasury, households == first_households)
+}
+
 pub fn verdict(game: Game) -> Text {
   if game.is_deserted() {
     return paragraph(
@@ -112,9 +118,7 @@ pub fn verdict(game: Game) -> Text {
   }
 
   friends = game.neighbors.count(neighbor => neighbor.uses_basket())
-  mean_goodwill = game.neighbors.sum(neighbor => neighbor.goodwill) / game.neighbors.size
-  is_loved = friends == game.neighbors.size and mean_goodwill >= loved_goodwill
-  name = epithet(is_loved, game.treasury >= rich_treasury, game.households == first_households)
+  name = closing_title(game.neighbors, game.treasury, game.households)
   paragraph(
     "Your reign ends with the kingdom aloft, {game.households} households fed, {crowns(game.treasury)} in the treasury and {friends} of {game.neighbors.size} villages still using the basket. The chronicles call you {name}."
   )

@@ -1,0 +1,49 @@
+import ./harvest
+import ./helpers { over, with_goodwill }
+import ./market { Goodwill }
+import ./neighbor { Sky }
+import ./vale { Village }
+
+fn title(goodwills: [Goodwill], crowns_left: Int, households: Int) -> Text {
+  neighbors = Village.all.map(village => with_goodwill(village, goodwills[Int(village)]))
+  closing_title(neighbors, crowns_left, households).cut('.').0
+}
+
+test title {
+  [70, 70, 70, 70, 70], 6000, 250    => "the Welcome Cloud"
+  [70, 70, 70, 70, 70], 5999, 250    => "the Open-Handed"
+  [70, 70, 70, 70, 69], 6000, 250    => "the Long Shadow"
+  [70, 70, 70, 70, 69], 5999, 250    => "the Passing Weather"
+  [70, 70, 70, 70, 70], 6000, 249    => "the Well-Meaning"
+  [70, 70, 70, 70, 70], 0, 249       => "the Well-Meaning"
+  [70, 70, 70, 70, 69], 6000, 249    => "the Lean"
+  [70, 70, 70, 70, 69], 0, 150       => "the Lean"
+  [100, 100, 1, 100, 100], 6000, 250 => "the Welcome Cloud"
+  [100, 100, 0, 100, 100], 6000, 250 => "the Long Shadow"
+}
+
+// Nettlebed, after a week's shade on its green wheat.
+fn aggrieved() -> Neighbor {
+  var neighbor = Neighbor.new(:nettlebed)
+  neighbor.pass_week(Sky { week: 1, weather: :fair, kingdom: over("B3", 1) })
+  neighbor
+}
+
+test "the accounts say what's still owed" {
+  owed = each(1, 2)
+  accounts = harvest.reckon([aggrieved()], 20, (aggrieved().farm.loss() - owed) * 20, 0)
+  remark = "You still owe Nettlebed for {owed.with_noun("bushel", "bushels")}."
+  expect page(accounts, 1).lines().has(remark)
+}
+
+test "the accounts say what was paid for and then made good" {
+  var neighbor = aggrieved()
+  expect neighbor.compensate(20, budget: 20).bushels == 1
+  neighbor.pass_week(Sky { week: 2, weather: :drought, kingdom: over("E2", 1) })
+  accounts = harvest.reckon([neighbor], 20, 0, 0)
+  expect page(accounts, 1).lines().has("Nettlebed credits you with 1 bushel against later claims.")
+}
+
+test "the accounts carry nothing forward for a village that's paid in full" {
+  expect carried_forward(harvest.reckon([aggrieved()], 20, 5000, 0).neighbors[0]) == ""
+}
