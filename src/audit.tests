@@ -2,6 +2,7 @@
 // It keeps its own calendar, tracks the kingdom from the orders, and grows its own crops by
 // nature_model. From the game it takes only the map of the vale and each year's weather.
 import random
+import ./bargain { Silence }
 import ./crops { Plot }
 import ./game { Game }
 import ./helpers { over }
@@ -15,6 +16,13 @@ import ./weather
 
 const months: List<Text> = ["May", "June", "July", "August", "September"]
 
+// How a village stands with the kingdom.
+type Standing { goodwill: Int = 60, refusals: Int = 0, has_bought: Bool = false }
+
+fn Standing.sway(edit self, points: Int) {
+  if @goodwill > 0 { @goodwill = (@goodwill + points).clamp(0, 100) }
+}
+
 type Audit {
   game: Game,
   seed: Int,
@@ -22,7 +30,9 @@ type Audit {
   skies: List<Sky> = [],  // One for each week that has passed this year.
   kingdom: Position = over("E7", 2),
   power: Int = 8,
+  is_moored: Bool = false,
   households: Int = 250,
+  standings: List<Standing> = List.filled(5, Standing {}),
   treasury: Int = 2000,
   bushels_lost: [Int; 5] = [0; 5],
   bushels_paid: [Int; 5] = [0; 5],
@@ -32,9 +42,11 @@ fn numbers(text: Str) -> List<Int> {
   text.words().filter_map(word => word.replace(",", "").trim_suffix(".").to_int())
 }
 
-fn row(page: Str, label: Str) -> List<Int> {
-  numbers(page.lines().first_where(line => line.starts_with("{label}  ")) else panic("no such row"))
+fn line_of(page: Str, label: Str) -> Text {
+  page.lines().first_where(line => line.starts_with("{label}  ")) else panic("no such row")
 }
+
+fn row(page: Str, label: Str) -> List<Int> { numbers(line_of(page, label)) }
 
 fn Audit.say(edit self, line: Str) -> Text {
   text = play.respond(edit @game, line).text
@@ -85,13 +97,17 @@ fn Audit.unpaid(self, village: Village) -> Int {
   @bushels_lost[Int(village)] + max(-@gain(village), 0) - @bushels_paid[Int(village)]
 }
 
+fn Audit.squares_to(self, square: Square) -> Int {
+  max((square.column - @kingdom.center.column).abs(), (square.row - @kingdom.center.row).abs())
+}
+
 fn Audit.fly(edit self, square: Square, height: Int) {
   reply = @say("fly {square.label()} {height}")
-  squares =
-    max((square.column - @kingdom.center.column).abs(), (square.row - @kingdom.center.row).abs())
-  cost = squares + max(2 * (height - @kingdom.height), @kingdom.height - height)
+  cost = @squares_to(square) + max(2 * (height - @kingdom.height), @kingdom.height - height)
   if square.column is 0 | 12 or square.row is 0 | 8 {
     expect reply.starts_with("The kingdom must stay over the vale")
+  } else if @is_moored {
+    expect reply.ends_with("moored until next week.")
   } else if cost > @power {
     expect reply == "That takes {cost} power, and you have {@power}."
   } else {
@@ -131,43 +147,141 @@ fn Audit.check_survey(edit self) {
   }
 }
 
-fn Audit.bargain(edit self, order: Str, village: Village, price: Int) {
-  reply = @say("{order} {village.title} {price}").replace("\n", " ")
-  [crowns, bushels, each_bushel, ..] = numbers(reply) else return
-  expect crowns == bushels * each_bushel
+fn Audit.this_week(self) -> Sky {
+  week = @skies.size + 1
+  Sky { week, weather: weather.for_year(@seed, @year)[week - 1], kingdom: @kingdom }
+}
 
-  if reply.contains("You pay") {
+fn Audit.gain_this_week(self, village: Village) -> Int {
+  Audit { ..self, skies: @skies + [@this_week()] }.gain(village) - @gain(village)
+}
+
+fn Audit.silence(self, village: Village) -> Silence? {
+  standing = @standings[Int(village)]
+  if standing.goodwill == 0 { return :left_basket }
+  if @squares_to(village.home) + @kingdom.height > 7 { return :out_of_reach }
+  if standing.refusals == 2 { :walked_away } else { none }
+}
+
+fn Audit.basket(self, village: Village) -> Text {
+  if @silence(village) is some(silence) { return silence.label }
+
+  price = @grain_price()
+  would_buy = @gain_this_week(village) > 0 and not @standings[Int(village)].has_bought
+  match (@unpaid(village) > 0, would_buy) {
+    (true, true) => "asks {price}, offers {price / 2} each"
+    (true, false) => "asks {price} each"
+    (false, true) => "offers {price / 2} each"
+    (false, false) => "-"
+  }
+}
+
+// Returns the reply on one line, or none if the village rightly won't talk.
+fn Audit.lower_basket(edit self, order: Str, village: Village, price: Int?) -> Text? {
+  reply = @say("{order} {village.title} {price.map(crowns => "{crowns}") else ""}")
+  silence = @silence(village) else return reply.replace("\n", " ")
+  expect reply == "That village {silence.message}."
+  none
+}
+
+fn Audit.pay(edit self, village: Village, offer: Int?) {
+  reply = @lower_basket("pay", village, offer) else return
+  asked = @grain_price()
+  price = min(offer else asked, asked)
+  unpaid = @unpaid(village)
+  if unpaid <= 0 {
+    expect reply.contains("has no grievance")
+  } else if price > @treasury {
+    expect reply.contains("can't afford one bushel")
+  } else if not reply.contains("You pay {village.title}") {
+    expect price < asked
+    @check_rejection(reply, village)
+  } else {
     at = Int(village)
-    @treasury -= crowns
+    bushels = min(unpaid, @treasury / price)
+    @treasury -= bushels * price
     @bushels_paid[at] += bushels
     expect @bushels_paid[at] <= @bushels_lost[at] + max(-@gain(village), 0)
+    expect reply.contains("which leaves {unpaid - bushels} unpaid") == (bushels < unpaid)
+    @standings[at].sway(bushels / 12)
+    @check_receipt(reply, village, [bushels * price, bushels, price])
+  }
+}
+
+// A demand of 0 is a gift.
+fn Audit.sell(edit self, village: Village, demand: Int?) {
+  answer = if demand == 0 {
+    @lower_basket("give", village, none)
   } else {
-    @treasury += crowns
+    @lower_basket("sell", village, demand)
   }
 
-  expect numbers(reply).last() == @treasury
+  reply = answer else return
+  offered = @grain_price() / 2
+  price = demand else offered
+  bushels = @gain_this_week(village)
+  at = Int(village)
+  if @standings[at].has_bought {
+    expect reply.contains("already has this week's shade")
+  } else if bushels <= 0 {
+    expect reply.contains("gains nothing")
+  } else if not reply.contains(if price == 0 { "as a gift" } else { "{village.title} pays you" }) {
+    expect price > offered
+    @check_rejection(reply, village)
+  } else {
+    @treasury += bushels * price
+    @standings[at].has_bought = true
+    @standings[at].sway(bushels / 25 + bushels * max(offered - price, 0) / 30)
+    figures: List<Int> = if price == 0 { [bushels] } else { [bushels * price, bushels, price] }
+    @check_receipt(reply, village, figures)
+  }
+}
+
+fn Audit.check_receipt(edit self, reply: Str, village: Village, figures: [Int]) {
+  @is_moored = true
+  expect numbers(reply).first_items(figures.size) == figures
+  expect numbers(reply).last_items(2) == [@standings[Int(village)].goodwill, @treasury]
+}
+
+fn Audit.check_rejection(edit self, reply: Str, village: Village) {
+  @is_moored = true
+  edit standing = @standings[Int(village)]
+  standing.refusals += 1
+  standing.sway(-3)
+  expect reply.contains("has left the basket") == (standing.goodwill == 0)
+  expect reply.contains("will walk away") == (standing.goodwill > 0 and standing.refusals == 1)
+  expect reply.contains("won't bargain again") == (standing.goodwill > 0 and standing.refusals == 2)
 }
 
 fn Audit.end_week(edit self) {
   @check_survey()
   preview = @say("look")
   @check_status(preview)
-  for village in Village.all {
-    expect row(preview, village.title)[1..3] == [@gain(village), max(@unpaid(village), 0)]
-  }
-
-  week = @skies.size + 1
-  @skies.push(Sky { week, weather: weather.for_year(@seed, @year)[week - 1], kingdom: @kingdom })
-  @power = min(@power + 5 - @kingdom.height, 8)
   page = @say("next")
-  for village in Village.all {
-    expect @gain(village) == row(preview, village.title)[..2].sum()
+  for at, village in Village.all {
+    gain = @gain_this_week(village)
+    grievance = max(@unpaid(village), 0)
+    goodwill = @standings[at].goodwill
+    expect row(preview, village.title)[..4] == [gain, @gain(village), grievance, goodwill]
+    expect line_of(preview, village.title).ends_with("  {@basket(village)}")
+
+    @standings[at].sway(min(gain, 0) / 6 - grievance / 20)
+    has_just_left = goodwill > 0 and @standings[at].goodwill == 0
+    expect page.contains("{village.title} has left the basket.") == has_just_left
   }
 
-  if week == 20 { @check_accounts(page) } else { @check_opening(page) }
+  @skies.push(@this_week())
+  @power = min(@power + 5 - @kingdom.height, 8)
+  @is_moored = false
+  for edit standing in @standings { standing = Standing { goodwill: standing.goodwill } }
+  if @skies.size == 20 { @check_accounts(page) } else { @check_opening(page) }
 }
 
 fn Audit.begin_year(edit self) {
+  for at, edit standing in @standings {
+    if @bushels_paid[at] >= @bushels_lost[at] { standing.goodwill = max(standing.goodwill, 25) }
+  }
+
   @year += 1
   @power = 8
   @skies.clear()
@@ -195,18 +309,21 @@ fn Audit.check_accounts(edit self, page: Str) {
     @bushels_lost[at] += lost
     @bushels_paid[at] += paid
     @treasury -= printed[5]
+    @standings[at].sway(paid / 12)
   }
 
   expect row(page, "Claims, at the market price of {grain_price}")
     == [grain_price, @treasury - funds]
 
-  var bread = 0, spent = 0, goodwills = List<Int>()
+  var bread = 0, spent = 0
   for village in Village.all {
     [for_sale, price, bought, crowns, goodwill] =
       row(grain_table, village.title) else panic("short row")
     expect bought <= for_sale and crowns == bought * price
     expect for_sale == if goodwill > 0 { @wheat(village) / 2 } else { 0 }
-    goodwills.push(goodwill)
+    expect goodwill == @standings[Int(village)].goodwill
+    expect price == (grain_price * (130 - goodwill / 2) + 99) / 100
+    expect line_of(grain_table, village.title).ends_with(if goodwill > 0 { "yes" } else { "NO" })
     bread += bought
     spent += crowns
   }
@@ -216,7 +333,7 @@ fn Audit.check_accounts(edit self, page: Str) {
   expect row(page, "Crowns left") == [@treasury]
   expect page.lines().has("== Harvest accounts, year {@year} ==")
   @check_bread(page, bread)
-  if @year == 3 and @households >= 150 { @check_verdict(page, goodwills) }
+  if @year == 3 and @households >= 150 { @check_verdict(page) }
 }
 
 fn Audit.check_bread(edit self, page: Str, bread: Int) {
@@ -234,7 +351,8 @@ fn Audit.check_bread(edit self, page: Str, bread: Int) {
   expect page.ends_with("Type next for spring.") == (@households >= 150 and @year < 3)
 }
 
-fn Audit.check_verdict(self, page: Str, goodwills: [Int]) {
+fn Audit.check_verdict(self, page: Str) {
+  goodwills = @standings.map(standing => standing.goodwill)
   friends = goodwills.count(goodwill => goodwill > 0)
   is_loved = friends == 5 and goodwills.sum() >= 350
   (if_loved, otherwise) = if @households < 250 {
@@ -251,8 +369,9 @@ fn Audit.check_verdict(self, page: Str, goodwills: [Int]) {
   expect verdict.contains("call you the {if is_loved { if_loved } else { otherwise }}.")
 }
 
-// The player steers at random one week in `blunder_odds`.
-fn audit_reign(seed: Int, blunder_odds: Int) {
+// The player steers at random one week in `blunder_odds`. One who `gives_way` follows the haggling
+// by taking a village's terms or making a gift, and then tries to fly off.
+fn audit_reign(seed: Int, blunder_odds: Int, gives_way: Bool) {
   var audit = Audit { game: Game.new(seed, 3), seed }, rng = random.new(seed)
   while not audit.game.is_over() {
     if audit.skies.size == 20 { audit.begin_year() }
@@ -265,15 +384,25 @@ fn audit_reign(seed: Int, blunder_odds: Int) {
     }
 
     for village in Village.all {
-      for _ in 0..rng.below(3) { audit.bargain("sell", village, rng.between(5, 14)) }
-      for _ in 0..rng.below(3) { audit.bargain("pay", village, rng.between(12, 30)) }
+      for _ in 0..rng.below(3) { audit.sell(village, rng.between(5, 14)) }
+      for _ in 0..rng.below(3) { audit.pay(village, rng.between(12, 30)) }
+      if gives_way {
+        audit.sell(village, if rng.below(4) == 0 { 0 } else { none })
+        audit.pay(village, none)
+      }
     }
 
+    if gives_way { audit.fly(audit.kingdom.center, rng.between(1, 2)) }
     audit.end_week()
   }
 }
 
 test "every preview, receipt and account agrees with the auditor's books" {
   set_time_limit(120s)
-  audit_reign(each(Int.min_value(), 0, 1, 2, Int.max_value()), each(1, 3, 20))
+  audit_reign(each(Int.min_value(), 0, 1, 2, Int.max_value()), each(1, 3, 20), each(false, true))
+}
+
+test "the auditor agrees with a reign of blunders, whatever the seed" (seed: Int, gives_way: Bool) {
+  set_time_limit(120s)
+  audit_reign(seed, 1, gives_way)
 }
