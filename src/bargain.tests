@@ -33,6 +33,14 @@ test "two rejected offers end the talks until next week" {
   expect pay(edit neighbor, edit treasury, over_wheat(), damages, none) is :struck(_)
 }
 
+test "an offer is close if it's within two crowns of the limit" {
+  var neighbor = shaded_for(1), treasury: Crowns = 5000
+  (gap, was_close) = each((2, true), (3, false))
+  expect pay(edit neighbor, edit treasury, over_pasture(), damages, 15 - gap)
+    == :rejected(was_close)
+  expect sell(edit neighbor, edit treasury, over_pasture(), fee, 15 + gap) == :rejected(was_close)
+}
+
 test "an empty treasury can't pay" {
   var neighbor = shaded_for(1), treasury: Crowns = 19
   expect pay(edit neighbor, edit treasury, over_wheat(), damages, none) fails :empty_treasury

@@ -253,7 +253,11 @@ fn Game.reap(edit self) {
   @accounts = accounts
 }
 
-pub fn Game.is_deserted(self) -> Bool { @households < fewest_households }
+pub fn Game.is_deserted(self) -> Bool {
+  claim result == (@households < 150)
+
+  @households < fewest_households
+}
 
 pub fn Game.is_over(self) -> Bool {
   @accounts is not none and (@year == @years or @is_deserted())

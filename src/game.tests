@@ -46,6 +46,27 @@ test "each spring brings new weather, and finds the kingdom where it was left" {
   expect game.flight.position == over("F8", 4) and game.flight.power == 8
 }
 
+test "a village's limits come from its own character and goodwill, and a mood that lasts a week" {
+  var game = Game.new(each(1, 2, 3), 1)
+  village = each(Village.all)
+  var steady_moods = List.filled_by(16, mood => mood)
+  while game.accounts is none {
+    stance = game.stance(village)
+    game.fly(over("E7", 1 + game.week % 2))
+    expect game.stance(village) == stance
+
+    moods = List.filled_by(16, mood => mood).filter(mood => {
+      market.stance(village, game.grain_price(), game.neighbor(village).goodwill, mood) == stance
+    })
+
+    expect not moods.is_empty()
+    steady_moods.retain(mood => moods.has(mood))
+    game.end_week()
+  }
+
+  expect steady_moods.is_empty()
+}
+
 test "a ruler who does nothing loses the kingdom" { expect reign(:idle, each(0..8)).is_deserted() }
 
 test "steering and trading keep the kingdom aloft, and feed more than steering alone" {

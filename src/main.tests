@@ -22,6 +22,24 @@ test "nonsense is answered, and the game goes on until the input ends" with scen
   })
 }
 
+test "the README's example plays as it says, in a reign of three years" with scenarios {
+  with_game(() => {
+    orders = "n\n".repeat(6) + "fly H5 1\nsell yarrow 10\npay nettlebed 14\n"
+    printed = run_command("--seed 1", input: orders).stdout.replace("\n", " ")
+    expect printed.contains("Year 1 of 3: June, week 7 of 20 == Weather: drought.")
+    expect printed.contains("Yarrow pays you 730 crowns for 73 bushels at 10.")
+    expect printed.contains("You pay Nettlebed 42 crowns for 3 bushels at 14.")
+  })
+}
+
+test "no order is taken after the verdict" with scenarios {
+  with_game(() => {
+    played = run_command("--seed 7 --years 1", input: "next\n".repeat(25))
+    expect played.exit_code == 0
+    expect played.stdout.count("Your reign ends") == 1 and not played.stdout.contains("Year 2")
+  })
+}
+
 test "a bad option is refused" with scenarios {
   with_game(() => { expect run_command("--seed x").exit_code == 2 })
 }

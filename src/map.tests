@@ -1,4 +1,5 @@
-import ./helpers { over }
+import ./crops { Plot }
+import ./helpers { over, square_at }
 
 test "the map tells the ground beneath the kingdom from its shadow" {
   lines = of_shade(over("E8", 2), Sun.in_week(19)).lines().map(line => line.cut('|').0.trim_end())
@@ -14,4 +15,20 @@ test "the map tells the ground beneath the kingdom from its shadow" {
     8  R   R   R  [^ ][~ ][~ ] Y   Y   Y   t   t   t   T
     9  R   R   R  [^ ][^ ][~ ] Y   Y   ^   ^   ^   ^   ^
     """
+}
+
+test "shade is drawn in thirds" {
+  expect [0, 1, 33, 34, 66, 67].map(shade => shade_mark(shade)) == [' ', '.', '.', ':', ':', '#']
+}
+
+test "the soil is drawn as thirsty just when its crop suffers" {
+  (moisture, mark) = each((0, "N0"), (39, "N3"), (40, "N4"), (100, "N9"))
+  wheat = Plot.sown(:wheat)
+  field = Field {
+    square: square_at("A1"),
+    real: Plot { ..wheat, moisture },
+    without_kingdom: wheat,
+  }
+
+  expect of_soil(over("E8", 2), [field]).lines()[1].starts_with("1  {mark} ")
 }

@@ -47,3 +47,13 @@ expect grain_price(1500) == 22
 expect [1, 60, 100].map(goodwill => selling_price(20, goodwill)) == [26, 20, 16]
 expect stance(:nettlebed, 20, 0, 0).damages.limit == 20
 expect stance(:rushby, 20, 100, 15).damages.limit == 10
+
+test "a village gives ground by its character, its goodwill and its mood" {
+  (village, character) =
+    each((Village.nettlebed, 0), (:thorn, 5), (:quarle, 10), (:yarrow, 10), (:rushby, 15))
+  (goodwill, mood, extra) = each((0, 0, 0), (100, 0, 20), (0, 15, 15), (59, 3, 14))
+  expect stance(village, 100, goodwill, mood) == Stance {
+    damages: Terms { opening: 100, limit: 100 - character - extra },
+    fee: Terms { opening: 50, limit: 50 + character + extra },
+  }
+}

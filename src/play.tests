@@ -27,6 +27,26 @@ test "a village offers to buy shade in a drought" {
   expect say(edit game, "sell n").contains("Nettlebed pays you")
 }
 
+test "a look from elsewhere shows just what flying there does" {
+  var game = Game.new(1, 2)
+  for _ in 0..each(0, 6, 11, 19) { game.end_week() }
+  (course, place, cost) =
+    each(("H5 1", "H5 at height 1", 4), ("B2", "B2 at height 2", 5), ("4", "E7 at height 4", 4))
+  looked = say(edit game, "look {course}")
+  flown = say(edit game, "fly {course}")
+  status = "Only looking. Flying to {place} takes {cost} power, and you have 8."
+  expect looked == flown.cut_text("Over {place}.").0 + status
+}
+
+test "any offer for shade moors the kingdom, though it can still look elsewhere" {
+  var game = Game.new(1, 2)
+  while game.sky().weather != :drought { game.end_week() }
+  offer = each("sell n", "sell n 99", "give n")
+  expect say(edit game, "fly E2 1; {offer}; {each("fly F2", "fly 2")}").contains("moored")
+  expect say(edit game, "look F2").ends_with("from F2 at height 1. You're moored until next week.")
+  expect say(edit game, "next").contains("Over E2 at height 1.")
+}
+
 fn wait_for_harvest(edit game: Game) -> Text {
   var text = ""
   while game.accounts is none { text = say(edit game, "next") }

@@ -44,5 +44,29 @@ test "every year has droughts and hail" (seed: Int, year: u8) {
   expect weeks.count(weather => weather == :hail) == 2
 }
 
+test "every year has an early and a late drought, of two to four weeks" {
+  var starts = Set<Int>(), lengths = Set<Int>()
+  for seed in 0..200 {
+    var week = 1, droughts = 0
+    weeks = for_year(seed, 1)
+    for spell in weeks.chunks_by(weather => weather) {
+      if spell[0] == :drought {
+        droughts += 1
+        starts.add(week)
+        lengths.add(spell.size)
+      }
+
+      // Hail would do nothing to green wheat.
+      if spell[0] == :hail { expect week >= 7 }
+      week += spell.size
+    }
+
+    expect droughts == 2
+  }
+
+  expect starts == Set.of([3, 4, 5, 6, 7, 12, 13, 14, 15, 16])
+  expect lengths == Set.of([2, 3, 4])
+}
+
 expect for_year(1, 1) != for_year(1, 2)
 expect for_year(1, 1) != for_year(2, 1)

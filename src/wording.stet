@@ -15,6 +15,8 @@ pub fn signed(number: Int) -> Text {
   if number > 0 { "+{number.with_commas()}" } else { number.with_commas() }
 }
 
+expect [-1000, 0, 1].map(signed) == ["-1,000", "0", "+1"]
+
 pub fn paragraph(prose: Str) -> Text {
   wrapping.at_spaces(prose, page_width, word => F64(word.size)).join("\n")
 }
