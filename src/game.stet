@@ -142,7 +142,12 @@ pub fn Game.pay(edit self, village: Village, offer: Price?) -> Outcome {
     succeeds and result is :struck(deal) and deal.price == asked
   }
 
-  claim if succeeds and result is :struck(deal) { 1 <= deal.price <= asked }
+  claim if succeeds and result is :struck(deal) {
+    1 <= deal.price <= asked
+      and @treasury == old @treasury - deal.bushels * deal.price
+      and @neighbor(village).owed() == before.owed() - deal.bushels
+  }
+
   claim if not will_talk(before, old @flight.position) { fails }
   claim if succeeds { @flight.is_moored }
 
@@ -176,6 +181,7 @@ pub fn Game.sell(edit self, village: Village, demand: Crowns?) -> Outcome {
   // It pays for what this week will bring it with the kingdom where it is now.
   claim if succeeds and result is :struck(deal) {
     deal.bushels == before.gain_under((old self).sky())
+      and @treasury == old @treasury + deal.bushels * deal.price
       and @flight.position == old @flight.position
       and @neighbor(village).has_bought_this_week
   }
