@@ -256,6 +256,7 @@ fn Audit.check_rejection(edit self, reply: Str, village: Village) {
 fn Audit.end_week(edit self) {
   @check_survey()
   preview = @say("look")
+  expect preview.contains("This week  This year  Grievance  Goodwill  In the basket\n")
   @check_status(preview)
   page = @say("next")
   for at, village in Village.all {
@@ -290,6 +291,8 @@ fn Audit.begin_year(edit self) {
 }
 
 fn Audit.check_accounts(edit self, page: Str) {
+  expect line_of(page, "Bushels").ends_with("Without you  Reaped  Claim  Prepaid  Paid now  Crowns")
+  expect page.contains("For sale  Price  Bought  Crowns  Goodwill  Uses the basket\n")
   (_, some(grain_table)) = page.cut_text("For sale") else panic("no grain table")
   expect row(page, "Treasury") == [@treasury]
   expect row(page, "Rents") == [@households * 80]

@@ -1,0 +1,42 @@
+// The rules page spells its numbers out, so these fail if one changes and the page doesn't.
+import ./calendar { last_week }
+import ./crops { Plot, Stage, field_bushels, wheat_stage }
+import ./flight { climb_cost, weekly_power }
+import ./game { fewest_households, first_households }
+import ./harvest { bushels_per_household, rent_per_household }
+import ./shadow { Cover, open_sky }
+
+fn says(phrase: Str) -> Bool { rules.words().list().join(" ").contains(phrase) }
+
+fn in_bushels(tenths: Int) -> F64 { F64(tenths) / 10.0 }
+
+fn first_week(stage: Stage) -> Int {
+  for week in 1..=last_week {
+    if wheat_stage(week) == stage { return week }
+  }
+
+  panic("wheat goes through every stage")
+}
+
+test "the rules give the game's numbers for power and the harvest" {
+  expect says("climbing takes {climb_cost}.")
+  expect says("{weekly_power(1)} a week at height 1, down to {weekly_power(4)} a week at height 4.")
+  expect says("After week {last_week}, each household pays {rent_per_household} crowns.")
+  expect says("needs {bushels_per_household} bushels")
+  expect says("with {first_households} households, and with fewer than {fewest_households} the")
+}
+
+test "the rules give the game's numbers for crops" {
+  (green, in_ear, ripening) = (Stage.green, Stage.in_ear, Stage.ripening)
+  expect says("spoils {in_bushels(green.shade_harm)} of a field's {field_bushels} bushels")
+  expect says("green, {in_bushels(in_ear.shade_harm)} from week {first_week(in_ear)},")
+  expect says("and {in_bushels(ripening.shade_harm)} from week {first_week(ripening)},")
+  expect says("saves {in_bushels(in_ear.hail_harm)} bushels of wheat in ear")
+  expect says("or {in_bushels(ripening.hail_harm)} of ripening wheat")
+
+  pasture = Plot.sown(:pasture)
+  scorched = pasture.grown(1, :drought, open_sky)
+  shaded = pasture.grown(1, :fair, Cover { shade: 100, is_beneath: false })
+  expect says("scorches {in_bushels(pasture.tenths - scorched.tenths)} bushels")
+  expect says("In a fair week, full shade spoils {in_bushels(pasture.tenths - shaded.tenths)}. ")
+}
