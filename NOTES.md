@@ -9,6 +9,10 @@
   year's gain never offsets another year's.
 - **What does it mean to stop lowering grievances into the basket?** Here the village has run out
   of goodwill. It neither bargains nor sells grain, but its claim still falls due at harvest.
+- **Should a village pay for a gain that it would have wherever the kingdom went that week?** Here
+  it does. It buys the week's whole gain on its harvest without the kingdom. That includes what soil
+  kept damp by earlier shade saves, and what bad weather would have taken from a field that the
+  kingdom has already ruined. So a village that isn't covered at all may offer to buy.
 
 ## Rules that must always hold
 1. A village claims only the difference between its real harvest and its harvest under the same
@@ -20,12 +24,15 @@
 5. The harvest accounts add up: every crown that came or went is in them.
 6. A village that has left the basket neither bargains nor sells me grain.
 7. What I'm told a week will do to the fields is what it does.
+8. Shade that I've sold stays where I sold it until the week ends.
+9. A village's unpaid claim is paid at harvest, before any bread, if the treasury can meet it.
 
 ## Other rules that a player would notice
 The game's own `rules` page (src/manual.stet) gives the numbers, and has to change when they do.
 - The kingdom is three squares on a side, and all of it stays over the vale. Its shadow needn't.
 - It stores up to 8 power, and begins each spring full, where it spent the winter.
-- The three-week forecast is always right. Each year has two droughts and two hailstorms.
+- The three-week forecast is always right. Each year has its own weather, with two droughts and
+  two hailstorms.
 - The basket reaches a village's houses from 7 squares away, less the height. Harvest business is
   done at any distance.
 - Each village has a secret limit, from its character, its goodwill and the week's mood. It always

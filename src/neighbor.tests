@@ -31,3 +31,15 @@ test "a village that's out of goodwill leaves the basket, and money doesn't brin
   _ = neighbor.compensate(16, 100_000)
   expect not neighbor.uses_basket()
 }
+
+// NOTES.md asks the owner whether a village should pay for these gains.
+test "a village can gain with the kingdom far away, from damp soil or from having less to lose" {
+  (place, weather, weeks, later) =
+    each(("E2", Weather.drought, 2, Weather.drought), ("B3", :fair, 8, :hail))
+  var neighbor = Neighbor.new(:nettlebed)
+  for _ in 0..weeks {
+    neighbor.pass_week(Sky { week: 13, weather, kingdom: over(place, 1) })
+  }
+
+  expect neighbor.gain_under(Sky { ..bright_week(), weather: later }) > 0
+}
