@@ -21,10 +21,8 @@ pub spec fn Tally.crowns(self) -> Int {
 // No payment, together with all those before it, is for more bushels than had been lost by then.
 pub spec fn Tally.pays_nothing_twice(self) -> Bool {
   every at, receipt in @receipts {
-    receipt.deal.bushels == 0
-      or 0
-        < receipt.deal.bushels
-        <= receipt.lost_by_then - @receipts[..at].sum(earlier => earlier.deal.bushels)
+    paid_before = @receipts[..at].sum(earlier => earlier.deal.bushels)
+    0 <= receipt.deal.bushels <= max(receipt.lost_by_then - paid_before, 0)
   }
 }
 

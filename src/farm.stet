@@ -14,6 +14,9 @@ pub fn Farm.sown(village: Village) -> Farm {
   // Both harvests start from the same sowing.
   claim every field in result.fields { field.real == field.without_kingdom }
 
+  // They're sown only on the village's own land, with the crop that the map shows.
+  claim every field in result.fields { field.square.ground() == :field(village, field.real.crop) }
+
   var fields = List<Field>()
   for square in all_squares() {
     if square.ground() is :field(owner, crop) and owner == village {

@@ -165,8 +165,7 @@ pub fn Game.pay(edit self, village: Village, offer: Price?) -> Outcome {
 pub fn Game.sell(edit self, village: Village, demand: Crowns?) -> Outcome {
   proved require @accounts is none
 
-  // A village accepts its own terms, which are half the market price, and never pays over that
-  // price.
+  // A village accepts its own terms of half the market price, and never pays over the whole.
   spec before = (old self).neighbor(village)
   spec offered = (old self).grain_price() / 2
   claim if will_talk(before, old @flight.position)

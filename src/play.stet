@@ -33,6 +33,11 @@ fn obey(edit game: Game, order: Command) -> Reply {
   claim if order is :look(_) | :survey | :help | :rules | :quit { identical(game, old game) }
   claim if old game.accounts is not none and order is not :next { identical(game, old game) }
 
+  // A flight goes where it was told to.
+  claim if succeeds and old game.accounts is none and order is :fly(course) {
+    game.flight.position == course.from(old game.flight.position)
+  }
+
   // Only `fly` moves the kingdom, and only `next` unmoors it.
   claim if order is not :fly(_) or old game.flight.is_moored {
     game.flight.position == old game.flight.position
