@@ -20,27 +20,60 @@ Yarrow's pasture, sells the shade at 10 crowns a bushel and settles with Nettleb
     printf '%s\n' n n n n n n 'fly H5 1' 'sell yarrow 10' 'pay nettlebed 14' | tmp/main --seed 1
 
 ## What's proved
+The proofs begin once a line has been read as an order, and stop before anything is printed. They
+don't rule out a crash.
+
+**Shade and rain**
+- A square's shade is the share of it that can't see the sun past the kingdom, in the morning, at
+  noon and in the afternoon. The shadow has the same shape wherever you fly at one height, and none
+  of it falls to your south. Where the sun stands in each week is only tested.
+- A field in the nine squares beneath the kingdom gets no rain, and every other field gets it all.
+- In a fair week, shade spoils ripening wheat that isn't thirsty. In a drought it saves some of a
+  pasture, unless that's lost either way. How much is only tested.
+
+**Claims**
 - A village's claim is its harvest without the kingdom less its real one, or nothing if it gained.
   Both grow from the same sowing under the same weather, and a farm that you never cover loses
-  nothing by you.
-- No payment takes the bushels that a village has ever been paid for past those that it has lost so
-  far. Bargains and the harvest mark what they pay for as paid, and neither a new week nor a new
-  year forgets it.
-- Exactly the nine squares under the kingdom count as beneath it, and no shade falls to its south.
-- A flight takes its cost in power, and is refused if you lack it. An order that can't be obeyed
-  changes nothing.
-- The closing treasury is the opening one, plus rents, less claims and grain.
-- A village that has left the basket strikes no bargain and sells no grain.
-- A village's week changes its harvest by just what was foretold for that sky. When it buys shade,
-  it pays for just those bushels.
+  nothing by you. A farm has only its village's fields. That it has all of them is only tested.
+- No lost bushel is paid for twice, in a reign of any length. No payment, added to all the earlier
+  ones, is for more bushels than the village had lost by then. No payment or claim is forgotten
+  between summer, harvest and the next spring. A loss may still be made good after you've paid.
+- At harvest, claims are paid at the market price and before bread. If the treasury and the rents
+  can meet them all, none is left unpaid.
+
+**Bargains**
+- A village that's in reach and still talking accepts its own terms, if there's something to
+  bargain over and you can afford a bushel. It never takes more than it asked.
+- A village buys shade at most once a week, and pays for just the bushels that the week will gain
+  it. The kingdom then can't move until the week ends.
+- A village that has left the basket strikes no bargain and sells no grain, and doesn't come back
+  before spring. It does come back then if it has been paid in full.
+
+**The treasury**
+- The closing treasury is the opening one, plus rents, less claims and grain. Through the whole
+  reign, no crown comes or goes except by those and by bargains.
+- A village sells at most half its wheat, and you buy no more than you eat. Nobody goes hungry while
+  there's grain for sale that you could afford. Buying the cheapest first is only tested.
+
+**Flying and time**
+- A flight takes its cost in power, and is refused only if you lack it or are moored. No move is
+  free, but its exact cost is only tested. Looking, or an order that can't be obeyed, changes nothing.
+- Each week grows every farm once, by just what was foretold for that sky.
+- Each year's weather is drawn from the seed and that year, whatever you do. Each spring finds the
+  kingdom where it wintered, with full power.
 
 ## What's only tested or checked
-The sun's path, the shadow's shape, what shade, rain and hail do to a field, prices, goodwill and
-all printed text are tested. So is the way the weeks and years are joined up: an auditor keeps its
-own books from the output of whole reigns. Simple rulers test the balance, so that idling loses and
-trading wins. That the treasury never goes below zero is checked as the game runs.
+A separate model checks the sun's path, every square's shade from every place in every week, and
+what shade, rain and hail do to a field. An auditor plays whole reigns, and checks the printed
+forecasts, previews, surveys, terms, receipts, accounts and verdict against that model and its own
+calendar, prices, goodwill and books. It takes the map and each year's weather from the game.
+
+Those two have their own tests, as do the reading of orders, the drawn maps, the villages' secret
+limits, the closing titles and the figures for power, crops and the harvest on the rules page.
+Simple rulers test the balance, so that idling loses and trading wins. That the treasury never goes
+below zero is checked as the game runs.
 
 ## Where things are
 In src/, `sun`, `shadow`, `weather`, `crops` and `farm` are nature. `ledger`, `market`, `neighbor`,
 `bargain` and `harvest` are money. `game` holds a reign, `play` answers a line, and only `main`
-reads or prints.
+reads or prints. `books` is the record of a reign that the proofs keep, and isn't in the built game.
