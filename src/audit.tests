@@ -4,6 +4,7 @@
 import random
 import ./bargain { Silence }
 import ./crops { Plot }
+import ./farm { Field }
 import ./game { Game }
 import ./helpers { over }
 import ./nature_model
@@ -23,11 +24,35 @@ fn Standing.sway(edit self, points: Int) {
   if @goodwill > 0 { @goodwill = (@goodwill + points).clamp(0, 100) }
 }
 
+fn sown(village: Village) -> List<Field> {
+  var fields = List<Field>()
+  for square in all_squares() {
+    :field(owner, crop) = square.ground() else continue
+    plot = nature_model.sown(crop)
+    if owner == village {
+      fields.push(Field { square, real: plot, without_kingdom: plot })
+    }
+  }
+
+  fields
+}
+
+fn grow(edit fields: List<Field>, sky: Sky) {
+  for edit field in fields {
+    cover = nature_model.cover(sky.kingdom, field.square, sky.week)
+    no_cover = Cover { shade: 0, is_beneath: false }
+    field.real = nature_model.grown(field.real, sky.week, sky.weather, cover)
+    field.without_kingdom =
+      nature_model.grown(field.without_kingdom, sky.week, sky.weather, no_cover)
+  }
+}
+
 type Audit {
   game: Game,
   seed: Int,
   year: Int = 1,
-  skies: List<Sky> = [],  // One for each week that has passed this year.
+  weeks_passed: Int = 0,
+  farms: List<List<Field>> = Village.all.map(sown),
   kingdom: Position = over("E7", 2),
   power: Int = 8,
   is_moored: Bool = false,
@@ -54,28 +79,8 @@ fn Audit.say(edit self, line: Str) -> Text {
   text
 }
 
-// Grows the year so far again from the seed corn.
 fn Audit.plots(self, village: Village, has_kingdom: Bool) -> List<Plot> {
-  var plots = List<Plot>()
-  for square in all_squares() {
-    :field(owner, crop) = square.ground() else continue
-    if owner != village { continue }
-
-    var plot = nature_model.sown(crop)
-    for sky in @skies {
-      cover = if has_kingdom {
-        nature_model.cover(sky.kingdom, square, sky.week)
-      } else {
-        Cover { shade: 0, is_beneath: false }
-      }
-
-      plot = nature_model.grown(plot, sky.week, sky.weather, cover)
-    }
-
-    plots.push(plot)
-  }
-
-  plots
+  @farms[Int(village)].map(field => if has_kingdom { field.real } else { field.without_kingdom })
 }
 
 fn Audit.harvest(self, village: Village, has_kingdom: Bool) -> Int {
@@ -127,7 +132,7 @@ fn Audit.check_status(self, page: Str) {
 }
 
 fn Audit.check_opening(self, page: Str) {
-  week = @skies.size + 1
+  week = @weeks_passed + 1
   weeks = weather.for_year(@seed, @year).map(each_week => each_week.name)
   stage = if week >= 13 { "ripening" } else if week >= 7 { "in ear" } else { "green" }
   coming = if week == 20 { "the harvest" } else { weeks[week..min(week + 3, 20)].join(", ") }
@@ -148,12 +153,16 @@ fn Audit.check_survey(edit self) {
 }
 
 fn Audit.this_week(self) -> Sky {
-  week = @skies.size + 1
+  week = @weeks_passed + 1
   Sky { week, weather: weather.for_year(@seed, @year)[week - 1], kingdom: @kingdom }
 }
 
 fn Audit.gain_this_week(self, village: Village) -> Int {
-  Audit { ..self, skies: @skies + [@this_week()] }.gain(village) - @gain(village)
+  var fields = copy @farms[Int(village)]
+  grow(edit fields, @this_week())
+  real = fields.sum(field => field.real.tenths) / 10
+  without_kingdom = fields.sum(field => field.without_kingdom.tenths) / 10
+  real - without_kingdom - @gain(village)
 }
 
 fn Audit.silence(self, village: Village) -> Silence? {
@@ -271,11 +280,13 @@ fn Audit.end_week(edit self) {
     expect page.contains("{village.title} has left the basket.") == has_just_left
   }
 
-  @skies.push(@this_week())
+  sky = @this_week()
+  for edit fields in @farms { grow(edit fields, sky) }
+  @weeks_passed += 1
   @power = min(@power + 5 - @kingdom.height, 8)
   @is_moored = false
   for edit standing in @standings { standing = Standing { goodwill: standing.goodwill } }
-  if @skies.size == 20 { @check_accounts(page) } else { @check_opening(page) }
+  if @weeks_passed == 20 { @check_accounts(page) } else { @check_opening(page) }
 }
 
 fn Audit.begin_year(edit self) {
@@ -285,7 +296,8 @@ fn Audit.begin_year(edit self) {
 
   @year += 1
   @power = 8
-  @skies.clear()
+  @weeks_passed = 0
+  @farms = Village.all.map(sown)
   page = @say("next")
   @check_opening(page)
 }
@@ -377,7 +389,7 @@ fn Audit.check_verdict(self, page: Str) {
 fn audit_reign(seed: Int, blunder_odds: Int, gives_way: Bool) {
   var audit = Audit { game: Game.new(seed, 3), seed }, rng = random.new(seed)
   while not audit.game.is_over() {
-    if audit.skies.size == 20 { audit.begin_year() }
+    if audit.weeks_passed == 20 { audit.begin_year() }
 
     if rng.below(blunder_odds) == 0 {
       audit.fly(rng.sample(all_squares(), 1)[0], rng.between(1, 4))
