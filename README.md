@@ -56,8 +56,9 @@ don't rule out a crash.
   there's grain for sale that you could afford. Buying the cheapest first is only tested.
 
 **Flying and time**
-- A flight takes its cost in power, and is refused only if you lack it or are moored. No move is
-  free, but its exact cost is only tested. Looking, or an order that can't be obeyed, changes nothing.
+- A flight takes its cost in power, and before harvest is refused only if you lack that or are
+  moored. No move is free, but its exact cost is only tested.
+- Looking changes nothing, and nor does an order that can't be obeyed.
 - Each week grows every farm once, by just what was foretold for that sky.
 - Each year's weather is drawn from the seed and that year, whatever you do. Each spring finds the
   kingdom where it wintered, with full power.
@@ -68,8 +69,8 @@ what shade, rain and hail do to a field. An auditor plays whole reigns, and chec
 forecasts, previews, surveys, terms, receipts, accounts and verdict against that model and its own
 calendar, prices, goodwill and books. It takes the map and each year's weather from the game.
 
-Those two have their own tests, as do the reading of orders, the drawn maps, the villages' secret
-limits, the closing titles and the figures for power, crops and the harvest on the rules page.
+Other tests cover the map and the weather, the reading of orders, the villages' secret limits, the
+closing titles, and the rules page's figures for power, crops and the harvest.
 Simple rulers test the balance, so that idling loses and trading wins. That the treasury never goes
 below zero is checked as the game runs.
 
