@@ -43,3 +43,10 @@ test "a village can gain with the kingdom far away, from damp soil or from havin
 
   expect neighbor.gain_under(Sky { ..bright_week(), weather: later }) > 0
 }
+
+test "a village gains nothing when hail misses wheat that the kingdom has already ruined" {
+  var neighbor = Neighbor.new(:nettlebed)
+  for _ in 0..8 { neighbor.pass_week(dark_week()) }
+  for _ in 0..3 { neighbor.pass_week(bright_week()) }  // This soaks all the soil alike.
+  expect neighbor.gain_under(Sky { ..bright_week(), weather: :hail }) == 0
+}

@@ -88,3 +88,23 @@ test "the manual can be read in any season" {
   expect say(edit game, "help") == manual.orders
   expect say(edit game, "rules") == manual.rules
 }
+
+// Seed 10 has two long droughts. By week 16 they'd have killed Yarrow's pasture, but for the shade.
+fn shading_yarrow_until_week_16() -> Game {
+  var game = Game.new(10, 1)
+  _ = say(edit game, "fly H5 1" + "; next".repeat(15))
+  expect game.sky().weather == :drought
+  game
+}
+
+test "shade can still be sold to a pasture that would have died without it" {
+  var game = shading_yarrow_until_week_16()
+  expect say(edit game, "sell yarrow").contains("Yarrow pays you")
+}
+
+test "a village doesn't blame a distant kingdom for the drought" {
+  var game = shading_yarrow_until_week_16()
+  goodwill = game.neighbor(:yarrow).goodwill
+  _ = say(edit game, "fly L2; next")
+  expect game.neighbor(:yarrow).goodwill == goodwill
+}
