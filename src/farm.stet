@@ -77,6 +77,22 @@ pub fn Farm.loss(self) -> Int {
   max(-@gain(), 0)
 }
 
+// What the kingdom does by being there: the harvest after this week, less that if it stayed away.
+pub spec fn Farm.saved_by_cover(self, week: Week, weather: Weather, kingdom: Position) -> Int {
+  @grown(week, weather, kingdom).harvest()
+    - @fields.sum(field => field.real.grown(week, weather, open_sky).tenths) / 10
+}
+
+// The most that soil which the kingdom has left damper can save in a week, or drier soil can spoil.
+// A point of moisture is worth at most a tenth of a bushel.
+pub spec fn Farm.worth_of_damp(self) -> Int {
+  @fields.sum(field => max(field.real.moisture - field.without_kingdom.moisture, 0)).ceil_div(10)
+}
+
+pub spec fn Farm.cost_of_dryness(self) -> Int {
+  @fields.sum(field => max(field.without_kingdom.moisture - field.real.moisture, 0)).ceil_div(10)
+}
+
 // However bad the weather, a village that the kingdom never covers has nothing to claim.
 pub proof fn weather_alone_is_never_claimed(
   farm: Farm,

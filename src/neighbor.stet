@@ -59,6 +59,12 @@ pub fn Neighbor.credit(self) -> Int {
 
 // The bushels that a week under this sky would save, less those that it would spoil.
 pub fn Neighbor.gain_under(self, sky: Sky) -> Int {
+  // The kingdom gets the credit and the blame for what it does, and not for what the weather does.
+  // Rounding to whole bushels can add or take one.
+  spec by_cover = @farm.saved_by_cover(sky.week, sky.weather, sky.kingdom)
+  claim result <= by_cover + @farm.worth_of_damp() + 1
+  claim result >= by_cover - @farm.cost_of_dryness() - 1
+
   @farm.grown(sky.week, sky.weather, sky.kingdom).gain() - @farm.gain()
 }
 
@@ -105,6 +111,11 @@ pub fn Neighbor.pass_week(edit self, sky: Sky) {
 
   // Talks begin afresh, but not with a village that has left the basket.
   claim @refusals_this_week == 0 and not @has_bought_this_week and @goodwill <= old @goodwill
+
+  // A village takes no offense at a week that spoils nothing, if it's owed nothing.
+  claim if (old self).gain_under(sky) >= -1 and (old self).owed() == 0 {
+    @goodwill == old @goodwill
+  }
 
   spoiled = max(-@gain_under(sky), 0)
   @sway(-(spoiled / spoiled_bushels_per_point + @grievance() / unpaid_bushels_per_point))
