@@ -9,10 +9,13 @@
   year's gain never offsets another year's.
 - **What does it mean to stop lowering grievances into the basket?** Here the village has run out
   of goodwill. It neither bargains nor sells grain, but its claim still falls due at harvest.
-- **Should a village pay for a gain that it would have wherever the kingdom went that week?** Here
-  it does. It buys the week's whole gain on its harvest without the kingdom. That includes what soil
-  kept damp by earlier shade saves, and what bad weather would have taken from a field that the
-  kingdom has already ruined. So a village that isn't covered at all may offer to buy.
+- **Should a week's bargain count the soil that earlier weeks left damp or dry?** Here it does. So a
+  village may buy though you cover none of its fields, or while your shadow is harming it. And it
+  may not buy shade that helps it, if soil that you kept the rain off costs it as much. The other
+  way is to bargain only over what this week's cover does. A trader would sell about 2% less.
+- **May a bushel be sold as saved more than once?** Here it may: a village pays for each week's
+  rescue of a standing crop, even one that would have died by now without earlier shade. It gets no
+  refund if the weather or the kingdom spoils that crop later.
 
 ## Rules that must always hold
 1. A village claims only the difference between its real harvest and its harvest under the same
@@ -38,6 +41,9 @@ The game's own `rules` page (src/manual.stet) gives the numbers, and has to chan
 - Each village has a secret limit, from its character, its goodwill and the week's mood. It always
   accepts its own terms, and takes no more than it asked even if it's offered more.
 - A payment covers as much of the grievance as the treasury can.
+- "This week" is what the standing crops would lose if there had never been a kingdom, less what
+  they do lose. It's what a village buys, and what it takes offense at. The weeks add up to "This
+  year" until a field is dying in either harvest, and rounding can make any of them a bushel out.
 - Saved bushels count against a village's loss whether they were sold, given or never bargained for.
 - A village sells at most half its wheat, and the cheapest is bought first. No grain is stored.
 - If the treasury can't meet every claim at harvest, villages are paid in alphabetical order.

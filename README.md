@@ -44,8 +44,10 @@ don't rule out a crash.
 **Bargains**
 - A village that's in reach and still talking accepts its own terms, if there's something to
   bargain over and you can afford a bushel. It never takes more than it asked.
-- A village buys shade at most once a week, and pays for just the bushels that the week will gain
-  it. The kingdom then can't move until the week ends.
+- A village buys shade at most once a week, and pays for just the bushels that you save it that
+  week. The kingdom then can't move until the week ends.
+- You get no credit or blame for the weather. What you save or spoil in a week is what your shadow
+  and roof do, give or take a bushel, and what soil that you left damper or drier can do.
 - A village that has left the basket strikes no bargain and sells no grain, and doesn't come back
   before spring. It does come back then if it has been paid in full.
 
@@ -59,7 +61,8 @@ don't rule out a crash.
 - A flight takes its cost in power, and before harvest is refused only if you lack that or are
   moored. No move is free, but its exact cost is only tested.
 - Looking changes nothing, and nor does an order that can't be obeyed.
-- Each week grows every farm once, by just what was foretold for that sky.
+- Each week grows every farm once, under the sky that was shown. The year's gain or loss moves by
+  just what was foretold, as long as every field has 17 bushels left in both harvests.
 - Each year's weather is drawn from the seed and that year, whatever you do. Each spring finds the
   kingdom where it wintered, with full power.
 

@@ -16,6 +16,7 @@ import ./vale { Square, Village, all_squares }
 import ./weather
 
 const months: List<Text> = ["May", "June", "July", "August", "September"]
+const no_cover = Cover { shade: 0, is_beneath: false }
 
 // How a village stands with the kingdom.
 type Standing { goodwill: Int = 60, refusals: Int = 0, has_bought: Bool = false }
@@ -40,7 +41,6 @@ fn sown(village: Village) -> List<Field> {
 fn grow(edit fields: List<Field>, sky: Sky) {
   for edit field in fields {
     cover = nature_model.cover(sky.kingdom, field.square, sky.week)
-    no_cover = Cover { shade: 0, is_beneath: false }
     field.real = nature_model.grown(field.real, sky.week, sky.weather, cover)
     field.without_kingdom =
       nature_model.grown(field.without_kingdom, sky.week, sky.weather, no_cover)
@@ -158,11 +158,19 @@ fn Audit.this_week(self) -> Sky {
 }
 
 fn Audit.gain_this_week(self, village: Village) -> Int {
+  sky = @this_week()
   var fields = copy @farms[Int(village)]
-  grow(edit fields, @this_week())
-  real = fields.sum(field => field.real.tenths) / 10
-  without_kingdom = fields.sum(field => field.without_kingdom.tenths) / 10
-  real - without_kingdom - @gain(village)
+
+  // With no kingdom, a field would suffer as a full crop on that soil does, until it had none left.
+  var without_kingdom = 0
+  for field in fields {
+    full = Plot { ..field.without_kingdom, tenths: 1000 }
+    harm = 1000 - nature_model.grown(full, sky.week, sky.weather, no_cover).tenths
+    without_kingdom += field.without_kingdom.tenths - min(harm, field.real.tenths)
+  }
+
+  grow(edit fields, sky)
+  fields.sum(field => field.real.tenths) / 10 - without_kingdom.floor_div(10) - @gain(village)
 }
 
 fn Audit.silence(self, village: Village) -> Silence? {

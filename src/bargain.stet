@@ -19,7 +19,7 @@ pub table Silence | label: Str       | message: Str {
 pub table Obstacle | message: Str {
   no_grievance     | "has no grievance to pay"
   empty_treasury   | "wants coin, and you can't afford one bushel at that price"
-  nothing_to_gain  | "gains nothing from your being here this week"
+  nothing_to_gain  | "gains nothing from you this week, all told"
   already_sold     | "already has this week's shade"
 }
 

@@ -8,7 +8,19 @@ import ./weather { Weather }
 
 pub data Field { square: Square, real: Plot, without_kingdom: Plot }
 
+// The tenths of a bushel that the standing crop would lose this week, if there had never been a
+// kingdom. A field can't lose more than it really has, whatever is left in the other harvest.
+fn Field.at_risk(self, week: Week, weather: Weather) -> Int {
+  spec if_left_alone = @real.tenths - @real.grown(week, weather, open_sky).tenths
+  spec damper_by = @real.moisture - @without_kingdom.moisture
+  claim min(damper_by, 0) <= result - if_left_alone <= max(damper_by, 0)
+
+  unsheltered = Plot { ..@real, moisture: @without_kingdom.moisture }
+  @real.tenths - unsheltered.grown(week, weather, open_sky).tenths
+}
+
 pub type Farm { pub readonly fields: List<Field> }
+  claim every field in @fields { field.real.crop == field.without_kingdom.crop }
 
 pub fn Farm.sown(village: Village) -> Farm {
   // Both harvests start from the same sowing.
@@ -67,6 +79,31 @@ pub fn Farm.wheat_shortage(self) -> Int {
 
 // The bushels that the kingdom has saved so far, less those that it has spoiled.
 pub fn Farm.gain(self) -> Int { @harvest() - @harvest_without_kingdom() }
+
+// The bushels that this week would take from the standing crops, if there had never been a kingdom.
+// They're rounded as the harvest without it is, so that the weeks' gains add up to the year's.
+pub fn Farm.at_risk(self, week: Week, weather: Weather) -> Int {
+  spec if_left_alone =
+    @harvest() - @fields.sum(field => field.real.grown(week, weather, open_sky).tenths) / 10
+  claim result <= if_left_alone + @worth_of_damp() + 1
+  claim result >= if_left_alone - @cost_of_dryness() - 1
+  claim @has_dying_field()
+    or result
+      == @harvest_without_kingdom()
+        - @fields.sum(field => field.without_kingdom.grown(week, weather, open_sky).tenths) / 10
+
+  proof risks_add_up(@fields, week, weather)
+  left = @fields.sum(field => field.without_kingdom.tenths - field.at_risk(week, weather))
+  @harvest_without_kingdom() - left.floor_div(tenths_per_bushel)
+}
+
+// Whether a field is down to what one week's weather can take, in either harvest. Once it dies in
+// one of them, the weather alone changes the difference between the two.
+pub spec fn Farm.has_dying_field(self) -> Bool {
+  any field in @fields {
+    field.real.tenths < 170 or field.without_kingdom.tenths < 170
+  }
+}
 
 // What the village would claim if it harvested today.
 pub fn Farm.loss(self) -> Int {
@@ -129,4 +166,17 @@ pub proof fn rain_is_blocked_just_beneath(
   } else {
     after > before or after == 100
   }
+}
+
+proof fn risks_add_up(fields: [Field], week: Week, weather: Weather) {
+  spec at_risk = fields.sum(field => field.without_kingdom.tenths)
+    - fields.sum(field => field.without_kingdom.tenths - field.at_risk(week, weather))
+  spec if_left_alone = fields.sum(field => field.real.tenths)
+    - fields.sum(field => field.real.grown(week, weather, open_sky).tenths)
+  claim at_risk - if_left_alone
+    <= fields.sum(field => max(field.real.moisture - field.without_kingdom.moisture, 0))
+  claim if_left_alone - at_risk
+    <= fields.sum(field => max(field.without_kingdom.moisture - field.real.moisture, 0))
+
+  if fields.size > 0 { risks_add_up(fields[1..], week, weather) }
 }

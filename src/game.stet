@@ -203,7 +203,8 @@ pub fn Game.end_week(edit self) {
   spec shown = (old self).sky()
   claim every at, before in old @neighbors {
     @neighbors[at].farm == before.farm.grown(shown.week, shown.weather, shown.kingdom)
-      and @neighbors[at].farm.gain() == before.farm.gain() + before.gain_under(shown)
+      and (before.farm.has_dying_field()
+        or @neighbors[at].farm.gain() == before.farm.gain() + before.gain_under(shown))
   }
 
   claim @year == old @year and @flight.position == old @flight.position and not @flight.is_moored

@@ -36,9 +36,10 @@ pub const rules = """
             on suffering after you leave. No hail falls there either, which
             saves 8 bushels of wheat in ear, or 13 of ripening wheat.
   CLAIMS    A village claims what it would have reaped without you, less what
-            it does reap, wheat and hay together. "This week" and "This year"
-            are the bushels that you save (+) or spoil (-). Its grievance is the
-            loss that you haven't paid for yet.
+            it does reap, wheat and hay together. "This week" is the bushels
+            that you save (+) or spoil (-). "This year" is how far the harvest
+            is up or down because of you, which the weather can also change once
+            a field is dying. A grievance is the loss that you haven't paid for.
   BARGAINS  Grain gets dearer all year, so it's cheaper to pay early, unless you
             can make the loss good instead. Friends give more ground. Two
             rejected offers end a village's talks for the week. Any offer moors

@@ -65,7 +65,12 @@ pub fn Neighbor.gain_under(self, sky: Sky) -> Int {
   claim result <= by_cover + @farm.worth_of_damp() + 1
   claim result >= by_cover - @farm.cost_of_dryness() - 1
 
-  @farm.grown(sky.week, sky.weather, sky.kingdom).gain() - @farm.gain()
+  // Until a field is dying, it's just what the week adds to the year's gain.
+  claim @farm.has_dying_field()
+    or result == @farm.grown(sky.week, sky.weather, sky.kingdom).gain() - @farm.gain()
+
+  lost = @farm.harvest() - @farm.grown(sky.week, sky.weather, sky.kingdom).harvest()
+  @farm.at_risk(sky.week, sky.weather) - lost
 }
 
 // A village that has left the basket can't be won back this way.
@@ -105,7 +110,8 @@ pub fn Neighbor.refuse(edit self) {
 
 pub fn Neighbor.pass_week(edit self, sky: Sky) {
   // The week does what was foretold, and no payment is forgotten.
-  claim @farm.gain() == (old @farm).gain() + (old self).gain_under(sky)
+  claim (old @farm).has_dying_field()
+    or @farm.gain() == (old @farm).gain() + (old self).gain_under(sky)
   claim @farm == (old @farm).grown(sky.week, sky.weather, sky.kingdom)
   claim @ledger == old @ledger
 

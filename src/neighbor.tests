@@ -32,16 +32,14 @@ test "a village that's out of goodwill leaves the basket, and money doesn't brin
   expect not neighbor.uses_basket()
 }
 
-// NOTES.md asks the owner whether a village should pay for these gains.
-test "a village can gain with the kingdom far away, from damp soil or from having less to lose" {
-  (place, weather, weeks, later) =
-    each(("E2", Weather.drought, 2, Weather.drought), ("B3", :fair, 8, :hail))
+// NOTES.md asks the owner whether a village should pay for this gain.
+test "a village can gain with the kingdom far away, from soil that earlier shade kept damp" {
   var neighbor = Neighbor.new(:nettlebed)
-  for _ in 0..weeks {
-    neighbor.pass_week(Sky { week: 13, weather, kingdom: over(place, 1) })
+  for _ in 0..2 {
+    neighbor.pass_week(Sky { week: 13, weather: :drought, kingdom: over("E2", 1) })
   }
 
-  expect neighbor.gain_under(Sky { ..bright_week(), weather: later }) > 0
+  expect neighbor.gain_under(Sky { ..bright_week(), weather: :drought }) > 0
 }
 
 test "a village gains nothing when hail misses wheat that the kingdom has already ruined" {
