@@ -32,3 +32,10 @@ test "the soil is drawn as thirsty just when its crop suffers" {
 
   expect of_soil(over("E8", 2), [field]).lines()[1].starts_with("1  {mark} ")
 }
+
+test "a pasture that a drought still scorches isn't drawn as in half shade" {
+  kingdom = over("H5", 1)
+  cover = kingdom.cover(square_at("I6"), Sun.in_week(7))
+  expect Plot.sown(:pasture).grown(7, :drought, cover).tenths < 1000
+  expect of_shade(kingdom, Sun.in_week(7)).contains("[Y.][y:][y.]")
+}
