@@ -1,5 +1,6 @@
 import ./crops { Plot }
 import ./helpers { over, square_at }
+import ./shadow { Cover }
 
 test "the map tells the ground beneath the kingdom from its shadow" {
   lines = of_shade(over("E8", 2), Sun.in_week(19)).lines().map(line => line.cut('|').0.trim_end())
@@ -38,4 +39,11 @@ test "a pasture that a drought still scorches isn't drawn as in half shade" {
   cover = kingdom.cover(square_at("I6"), Sun.in_week(7))
   expect Plot.sown(:pasture).grown(7, :drought, cover).tenths < 1000
   expect of_shade(kingdom, Sun.in_week(7)).contains("[Y.][y:][y.]")
+}
+
+test "shade is drawn as half or deep just when it saves a whole pasture from a drought" {
+  shade = each(0..=100)
+  pasture = Plot.sown(:pasture)
+  is_saved = pasture.grown(7, :drought, Cover { shade, is_beneath: false }).tenths == pasture.tenths
+  expect (shade_mark(shade) is ':' | '#') == is_saved
 }
