@@ -27,10 +27,11 @@ fn ground_mark(ground: Ground) -> u8 {
   }
 }
 
+// Half shade is what the rules say will save a pasture from a drought.
 table shade_mark(shade: Percent) -> Char {
   0       => ' '
-  1..=33  => '.'
-  34..=66 => ':'
+  1..=49  => '.'
+  50..=66 => ':'
   else    => '#'
 }
 

@@ -18,8 +18,8 @@ test "the map tells the ground beneath the kingdom from its shadow" {
     """
 }
 
-test "shade is drawn in thirds" {
-  expect [0, 1, 33, 34, 66, 67].map(shade => shade_mark(shade)) == [' ', '.', '.', ':', ':', '#']
+test "shade is thin below a half, and deep from two thirds" {
+  expect [0, 1, 49, 50, 66, 67].map(shade => shade_mark(shade)) == [' ', '.', '.', ':', ':', '#']
 }
 
 test "the soil is drawn as thirsty just when its crop suffers" {
