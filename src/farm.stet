@@ -68,6 +68,9 @@ pub fn Farm.harvest_without_kingdom(self) -> Int {
 }
 
 pub fn Farm.wheat(self) -> Int {
+  spec standing = @fields.map(field => field.real).filter(plot => plot.crop == :wheat)
+  claim result == standing.sum(plot => plot.tenths) / 10
+
   @fields.sum(field => if field.real.crop == :wheat { field.real.tenths } else { 0 })
     / tenths_per_bushel
 }

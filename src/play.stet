@@ -45,6 +45,17 @@ fn obey(edit game: Game, order: Command) -> Reply {
 
   claim if order is not :next and old game.flight.is_moored { game.flight.is_moored }
 
+  // A bargain is made once, with the village and at the price that the player named.
+  spec is_summer = old game.accounts is none
+  claim before Game.pay(_, village, offer) { order == :pay(village, offer) }
+  claim before Game.sell(_, village, demand) { order == :sell(village, demand) }
+  claim Game.pay.calls.size == if is_summer and order is :pay(_, _) { 1 } else { 0 }
+  claim Game.sell.calls.size == if is_summer and order is :sell(_, _) { 1 } else { 0 }
+
+  // Only `next` lets time pass, and then just one week or one winter.
+  claim Game.end_week.calls.size == if is_summer and order is :next { 1 } else { 0 }
+  claim Game.begin_year.calls.size == if not is_summer and order is :next { 1 } else { 0 }
+
   text = match order {
     :help => "{manual.orders}"
     :rules => "{manual.rules}"
