@@ -16,6 +16,9 @@
 - **May a bushel be sold as saved more than once?** Here it may: a village pays for each week's
   rescue of a standing crop, even one that would have died by now without earlier shade. It gets no
   refund if the weather or the kingdom spoils that crop later.
+- **Should the harvest accounts list the summer's bargains in crowns?** Here they don't. They open
+  with the treasury as it stands after week 20, and show advances only as prepaid bushels. So last
+  year's closing sum and this year's opening one differ by crowns that only the receipts explain.
 
 ## Rules that must always hold
 1. A village claims only the difference between its real harvest and its harvest under the same
@@ -24,9 +27,9 @@
 3. Shade comes from the kingdom's position, its height and the sun. Rain is blocked directly
    beneath the kingdom, and nowhere else.
 4. I never spend power or crowns that I don't have, and an order that can't be obeyed costs nothing.
-5. The harvest accounts add up: every crown that came or went is in them.
+5. The harvest accounts add up: every crown that came or went at harvest is in them.
 6. A village that has left the basket neither bargains nor sells me grain.
-7. What I'm told a week will do to the fields is what it does.
+7. What I'm told that I'll save or spoil in a week is what I do, and not what the weather does.
 8. Shade that I've sold stays where I sold it until the week ends.
 9. A village's unpaid claim is paid at harvest, before any bread, if the treasury can meet it.
 
@@ -46,6 +49,7 @@ The game's own `rules` page (src/manual.stet) gives the numbers, and has to chan
   year" until a field is dying in either harvest, and rounding can make any of them a bushel out.
 - Saved bushels count against a village's loss whether they were sold, given or never bargained for.
 - A village sells at most half its wheat, and the cheapest is bought first. No grain is stored.
+  When bread is short, up to three bushels are bought that are too few to keep another household.
 - If the treasury can't meet every claim at harvest, villages are paid in alphabetical order.
 - A village that's paid in full begins the spring with at least 25 goodwill.
 - The ruler's closing title goes by whether every household was fed, whether the treasury holds

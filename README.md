@@ -46,16 +46,18 @@ don't rule out a crash.
   bargain over and you can afford a bushel. It never takes more than it asked.
 - A village buys shade at most once a week, and pays for just the bushels that you save it that
   week. The kingdom then can't move until the week ends.
-- You get no credit or blame for the weather. What you save or spoil in a week is what your shadow
-  and roof do, give or take a bushel, and what soil that you left damper or drier can do.
+- You get no credit or blame for the weather. "This week" is within a bushel of what your being
+  there does to the crops, apart from soil that you've left damper or drier. That can add or take at
+  most a tenth of a bushel for each point of moisture. The exact amount is only tested.
 - A village that has left the basket strikes no bargain and sells no grain, and doesn't come back
   before spring. It does come back then if it has been paid in full.
 
 **The treasury**
 - The closing treasury is the opening one, plus rents, less claims and grain. Through the whole
   reign, no crown comes or goes except by those and by bargains.
-- A village sells at most half its wheat, and you buy no more than you eat. Nobody goes hungry while
-  there's grain for sale that you could afford. Buying the cheapest first is only tested.
+- A village sells at most half its wheat, and you buy no more than your households need. Nobody goes
+  hungry while there's grain for sale that you could afford. What grain costs, and buying the
+  cheapest first, are only tested.
 
 **Flying and time**
 - A flight takes its cost in power, and before harvest is refused only if you lack that or are

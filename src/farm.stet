@@ -171,6 +171,7 @@ pub proof fn rain_is_blocked_just_beneath(
   }
 }
 
+// The bounds that `Field.at_risk` keeps for one field hold for the sum of them.
 proof fn risks_add_up(fields: [Field], week: Week, weather: Weather) {
   spec at_risk = fields.sum(field => field.without_kingdom.tenths)
     - fields.sum(field => field.without_kingdom.tenths - field.at_risk(week, weather))
