@@ -59,6 +59,8 @@ type Audit {
   households: Int = 250,
   standings: List<Standing> = List.filled(5, Standing {}),
   treasury: Int = 2000,
+  left_last_year: Int = 2000,
+  receipts: List<Int> = [],  // The crowns from each of this year's bargains. A payment is negative.
   bushels_lost: [Int; 5] = [0; 5],
   bushels_paid: [Int; 5] = [0; 5],
 }
@@ -217,6 +219,7 @@ fn Audit.pay(edit self, village: Village, offer: Int?) {
     at = Int(village)
     bushels = min(unpaid, @treasury / price)
     @treasury -= bushels * price
+    @receipts.push(-bushels * price)
     @bushels_paid[at] += bushels
     expect @bushels_paid[at] <= @bushels_lost[at] + max(-@gain(village), 0)
     expect reply.contains("which leaves {unpaid - bushels} unpaid") == (bushels < unpaid)
@@ -247,6 +250,7 @@ fn Audit.sell(edit self, village: Village, demand: Int?) {
     @check_rejection(reply, village)
   } else {
     @treasury += bushels * price
+    @receipts.push(bushels * price)
     @standings[at].has_bought = true
     @standings[at].sway(bushels / 25 + bushels * max(offered - price, 0) / 30)
     figures: List<Int> = if price == 0 { [bushels] } else { [bushels * price, bushels, price] }
@@ -303,6 +307,7 @@ fn Audit.begin_year(edit self) {
   }
 
   @year += 1
+  @receipts.clear()
   @power = 8
   @weeks_passed = 0
   @farms = Village.all.map(sown)
@@ -314,7 +319,9 @@ fn Audit.check_accounts(edit self, page: Str) {
   expect line_of(page, "Bushels").ends_with("Without you  Reaped  Claim  Prepaid  Paid now  Crowns")
   expect page.contains("For sale  Price  Bought  Crowns  Goodwill  Uses the basket\n")
   (_, some(grain_table)) = page.cut_text("For sale") else panic("no grain table")
-  expect row(page, "Treasury") == [@treasury]
+  expect row(page, "Treasury in spring") == [@left_last_year]
+  expect row(page, "Shade sold") == [@receipts.filter(crowns => crowns > 0).sum()]
+  expect row(page, "Claims paid early") == [@receipts.filter(crowns => crowns < 0).sum()]
   expect row(page, "Rents") == [@households * 80]
   @treasury += @households * 80
   funds = copy @treasury
@@ -354,6 +361,7 @@ fn Audit.check_accounts(edit self, page: Str) {
   @treasury -= spent
   expect row(page.cut_text("Rents").1 else "", "Grain") == [-spent]
   expect row(page, "Crowns left") == [@treasury]
+  @left_last_year = @treasury
   expect page.lines().has("== Harvest accounts, year {@year} ==")
   @check_bread(page, bread)
   if @year == 3 and @households >= 150 { @check_verdict(page) }

@@ -4,7 +4,7 @@ import ./bargain { Crowns, Outcome, will_talk }
 import ./books { Books }
 import ./calendar { Week, last_week }
 import ./flight { Flight }
-import ./harvest { Accounts, Households, bushels_per_household, cost }
+import ./harvest { Accounts, Households, Summer, bushels_per_household, cost }
 import ./market { Price, Stance, max_mood }
 import ./neighbor { Neighbor, Sky }
 import ./shadow { Position }
@@ -21,6 +21,7 @@ pub type Years = Int where it >= 1
 pub type Game {
   pub readonly seed: Int,
   pub readonly treasury: Crowns = first_treasury,
+  summer: Summer = Summer { opening: first_treasury },
   pub readonly households: Households = first_households,
   pub readonly years: Years,
   pub readonly year: Years = 1,
@@ -155,6 +156,7 @@ pub fn Game.pay(edit self, village: Village, offer: Price?) -> Outcome {
   terms = @stance(village).damages
   outcome = bargain.pay(edit @neighbors[Int(village)], edit @treasury, sky, terms, offer)
   if outcome is :struck(deal) {
+    @summer.paid_early += deal.crowns()
     @books = proof_only(@books.with_payment(Int(village), deal, before.farm.loss()))
   }
 
@@ -191,7 +193,11 @@ pub fn Game.sell(edit self, village: Village, demand: Crowns?) -> Outcome {
   sky = @sky()
   terms = @stance(village).fee
   outcome = bargain.sell(edit @neighbors[Int(village)], edit @treasury, sky, terms, demand)
-  if outcome is :struck(deal) { @books = proof_only(@books.with_sale(deal)) }
+  if outcome is :struck(deal) {
+    @summer.shade_sold += deal.crowns()
+    @books = proof_only(@books.with_sale(deal))
+  }
+
   @flight.moor()
   outcome
 }
@@ -217,8 +223,8 @@ pub fn Game.end_week(edit self) {
   // The accounts run from the treasury as it was to the treasury as it is.
   spec funds = old @treasury + old @households * 80
   claim if @accounts is some(accounts) {
-    accounts.opening == old @treasury
-      and accounts.opening + accounts.rents == funds
+    accounts.summer.balance() == old @treasury
+      and accounts.summer.balance() + accounts.rents == funds
       and @treasury == funds - cost(accounts.payments) - cost(accounts.purchases)
   } else {
     @treasury == old @treasury and @households == old @households
@@ -247,7 +253,7 @@ fn Game.reap(edit self) {
   claim @accounts is some(accounts) and accounts.grain_price == market_price(@neighbors)
   claim every at, before in old @neighbors { @neighbors[at].farm == before.farm }
 
-  accounts = harvest.reckon(@neighbors, @grain_price(), @treasury, @households)
+  accounts = harvest.reckon(@neighbors, @grain_price(), @summer, @households)
   prove accounts.neighbors.map(neighbor => neighbor.farm)
     == @neighbors.map(neighbor => neighbor.farm)
   prove accounts.neighbors.sum(neighbor => neighbor.farm.wheat_shortage())
@@ -288,6 +294,7 @@ pub fn Game.begin_year(edit self) {
   @week = 1
   @year_weather = weather.for_year(@seed, @year)
   @flight = Flight.new(@flight.position)
+  @summer = Summer { opening: @treasury }
   @accounts = none
   for edit neighbor in @neighbors { neighbor.begin_year() }
 }

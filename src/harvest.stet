@@ -12,11 +12,16 @@ pub type Households = Int where it >= 0
 // A village's grain, as it's offered to the kingdom.
 pub data Lot { bushels: Size, price: Price }
 
+// The crowns that a year began with, and those that its bargains have brought in and paid out.
+pub data Summer { opening: Crowns, shade_sold: Crowns = 0, paid_early: Crowns = 0 }
+
+pub fn Summer.balance(self) -> Int { @opening + @shade_sold - @paid_early }
+
 // Each list has an item for each village, in order.
 pub data Accounts {
   neighbors: List<Neighbor>,  // As they stand once their claims are paid.
   grain_price: Price,
-  opening: Crowns,
+  summer: Summer,
   rents: Crowns,
   payments: List<Deal>,
   lots: List<Lot>,
@@ -27,16 +32,22 @@ pub data Accounts {
 
 pub fn Accounts.bread_bought(self) -> Int { @purchases.sum(deal => deal.bushels) }
 
+// The first six rows of the table of crowns add up to the seventh.
+pub spec fn Accounts.adds_up(self) -> Bool {
+  came = @summer.shade_sold + @rents
+  went = @summer.paid_early + cost(@payments) + cost(@purchases)
+  @summer.opening + came - went == @closing
+}
+
 pub fn reckon(
   take neighbors: List<Neighbor>,
   grain_price: Price,
-  treasury: Crowns,
+  summer: Summer,
   households: Households,
 ) -> Accounts {
   // Every crown that came or went is in the accounts.
-  claim result.opening == treasury and result.rents == households * 80
-  claim result.closing
-    == result.opening + result.rents - cost(result.payments) - cost(result.purchases)
+  claim result.summer == summer and result.rents == households * 80
+  claim result.adds_up()
 
   // Only unpaid bushels are paid for, and each is then marked as paid.
   claim result.payments.size == result.neighbors.size == neighbors.size
@@ -46,7 +57,7 @@ pub fn reckon(
   }
 
   // If the treasury and the rents can meet every claim, none is left unpaid.
-  spec funds = treasury + households * 80
+  spec funds = summer.balance() + households * 80
   claim if bushels_owed(neighbors) * grain_price <= funds {
     every neighbor in result.neighbors { neighbor.owed() == 0 }
   }
@@ -78,14 +89,14 @@ pub fn reckon(
 
   rents = households * rent_per_household
   bread_needed = households * bushels_per_household
-  var purse: Crowns = treasury + rents
+  var purse: Crowns = summer.balance() + rents
   payments = pay_claims(edit neighbors, grain_price, edit purse)
   lots = neighbors.map(neighbor => lot_of(neighbor, grain_price))
   purchases = buy_grain(lots, bread_needed, edit purse)
   Accounts {
     neighbors,
     grain_price,
-    opening: treasury,
+    summer,
     rents,
     payments,
     lots,

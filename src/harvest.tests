@@ -13,7 +13,7 @@ fn vale_after(dark_weeks: Int) -> List<Neighbor> {
 }
 
 test "in a year with no harm, the kingdom pays only for its bread" {
-  accounts = reckon(vale_after(0), 16, 500, 250)
+  accounts = reckon(vale_after(0), 16, Summer { opening: 500 }, 250)
   expect accounts.bread_bought() == 1000
   expect accounts.closing == 500 + 250 * rent_per_household - 16_000
 }
@@ -21,18 +21,18 @@ test "in a year with no harm, the kingdom pays only for its bread" {
 test "only the bushels that weren't paid for in summer are paid for at harvest" {
   var neighbors = vale_after(1)
   expect neighbors[0].compensate(10, budget: 400).bushels == 40
-  accounts = reckon(neighbors, 20, 0, 250)
+  accounts = reckon(neighbors, 20, Summer { opening: 400, paid_early: 400 }, 250)
   expect accounts.payments[0] == Deal { bushels: neighbors[0].farm.loss() - 40, price: 20 }
 }
 
 test "a village that has left the basket is paid its claim, and sells nothing" {
-  accounts = reckon(vale_after(4), 20, 50_000, 1000)
+  accounts = reckon(vale_after(4), 20, Summer { opening: 50_000 }, 1000)
   expect accounts.payments[0].bushels == accounts.neighbors[0].farm.loss()
   expect accounts.purchases.map(deal => deal.bushels) == [0, 550, 550, 550, 550]
 }
 
 test "claims come before bread, and what can't be paid is still owed" {
-  accounts = reckon(vale_after(1), 20, 205 - rent_per_household, 1)
+  accounts = reckon(vale_after(1), 20, Summer { opening: 205 - rent_per_household }, 1)
   expect accounts.neighbors[0].grievance() == accounts.neighbors[0].farm.loss() - 10
   expect accounts.bread_bought() == 0
   expect accounts.closing == 5

@@ -72,7 +72,9 @@ fn cost(deals: [Deal]) -> Int { deals.sum(deal => deal.crowns()) }
 
 fn treasury(accounts: Accounts) -> Text {
   rows: List<List<Text>> = [
-    ["Treasury", accounts.opening.with_commas()],
+    ["Treasury in spring", accounts.summer.opening.with_commas()],
+    ["Shade sold", signed(accounts.summer.shade_sold)],
+    ["Claims paid early", signed(-accounts.summer.paid_early)],
     ["Rents", signed(accounts.rents)],
     ["Claims, at the market price of {accounts.grain_price}", signed(-cost(accounts.payments))],
     ["Grain", signed(-cost(accounts.purchases))],

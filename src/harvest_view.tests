@@ -1,4 +1,4 @@
-import ./harvest
+import ./harvest { Summer }
 import ./helpers { over, with_goodwill }
 import ./market { Goodwill }
 import ./neighbor { Sky }
@@ -31,7 +31,8 @@ fn aggrieved() -> Neighbor {
 
 test "the accounts say what's still owed" {
   owed = each(1, 2)
-  accounts = harvest.reckon([aggrieved()], 20, (aggrieved().farm.loss() - owed) * 20, 0)
+  summer = Summer { opening: (aggrieved().farm.loss() - owed) * 20 }
+  accounts = harvest.reckon([aggrieved()], 20, summer, 0)
   remark = "You still owe Nettlebed for {owed.with_noun("bushel", "bushels")}."
   expect page(accounts, 1).lines().has(remark)
 }
@@ -40,10 +41,11 @@ test "the accounts say what was paid for and then made good" {
   var neighbor = aggrieved()
   expect neighbor.compensate(20, budget: 20).bushels == 1
   neighbor.pass_week(Sky { week: 2, weather: :drought, kingdom: over("E2", 1) })
-  accounts = harvest.reckon([neighbor], 20, 0, 0)
+  accounts = harvest.reckon([neighbor], 20, Summer { opening: 20, paid_early: 20 }, 0)
   expect page(accounts, 1).lines().has("Nettlebed credits you with 1 bushel against later claims.")
 }
 
 test "the accounts carry nothing forward for a village that's paid in full" {
-  expect carried_forward(harvest.reckon([aggrieved()], 20, 5000, 0).neighbors[0]) == ""
+  accounts = harvest.reckon([aggrieved()], 20, Summer { opening: 5000 }, 0)
+  expect carried_forward(accounts.neighbors[0]) == ""
 }
