@@ -53,8 +53,11 @@ don't rule out a crash.
   before spring. It does come back then if it has been paid in full.
 
 **The treasury**
-- The closing treasury is the opening one, plus rents, less claims and grain. Through the whole
-  reign, no crown comes or goes except by those and by bargains.
+- Every crown that came or went in a year is in that year's accounts, once. The treasury in spring,
+  plus shade sold and rents, less claims paid early, claims at harvest and grain, is what you have
+  left. A bargain is entered at the price really paid, and an offer that isn't taken adds nothing.
+- The first year's accounts open with 2,000 crowns, and each later year's with just what the last
+  year's left. That each figure is printed in its own row is only tested.
 - A village sells at most half its wheat, and you buy no more than your households need. Nobody goes
   hungry while there's grain for sale that you could afford. What grain costs, and buying the
   cheapest first, are only tested.

@@ -46,6 +46,8 @@ pub spec fn Books.balance(self) -> Int {
 pub spec fn Books.with_payment(self, at: Int, deal: Deal, standing_loss: Int) -> Books {
   require 0 <= at < @tallies.size
 
+  claim result.balance() == @balance() - deal.bushels * deal.price
+
   Books {
     ..self,
     tallies: @tallies.with_item_at(at, @tallies[at].with_payment(deal, standing_loss)),

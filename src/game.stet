@@ -46,6 +46,18 @@ pub type Game {
   // No crown comes or goes without being in the books.
   claim @treasury == first_treasury + @books.balance()
 
+  // Every crown that came or went this year is in this year's accounts, once.
+  claim if @accounts is some(accounts) {
+    accounts.summer == @summer and accounts.adds_up()
+  } else {
+    @treasury == @summer.opening + @summer.shade_sold - @summer.paid_early
+  }
+
+  // Only spring sets the opening sum, only a sale is listed as one, and likewise a payment.
+  claim every method except [begin_year] { @summer.opening == old @summer.opening }
+  claim every method except [begin_year, sell] { @summer.shade_sold == old @summer.shade_sold }
+  claim every method except [begin_year, pay] { @summer.paid_early == old @summer.paid_early }
+
   // All winter, things stand as the accounts say, so the harvest's payments reach the spring.
   claim if @accounts is some(accounts) {
     accounts.neighbors == @neighbors
@@ -84,6 +96,8 @@ pub type Game {
   }
 
 pub fn Game.new(seed: Int, years: Years) -> Game {
+  claim result.summer == Summer { opening: 2000, shade_sold: 0, paid_early: 0 }
+
   Game {
     seed,
     years,
@@ -149,6 +163,10 @@ pub fn Game.pay(edit self, village: Village, offer: Price?) -> Outcome {
       and @neighbor(village).owed() == before.owed() - deal.bushels
   }
 
+  // The accounts take what was really paid, and nothing if there was no deal.
+  claim @summer.paid_early - old @summer.paid_early
+    == if succeeds and result is :struck(deal) { deal.bushels * deal.price } else { 0 }
+
   claim if not will_talk(before, old @flight.position) { fails }
   claim if succeeds { @flight.is_moored }
 
@@ -186,6 +204,10 @@ pub fn Game.sell(edit self, village: Village, demand: Crowns?) -> Outcome {
       and @flight.position == old @flight.position
       and @neighbor(village).has_bought_this_week
   }
+
+  // The accounts take what the village really paid, and nothing if there was no deal.
+  claim @summer.shade_sold - old @summer.shade_sold
+    == if succeeds and result is :struck(deal) { deal.bushels * deal.price } else { 0 }
 
   claim if not will_talk(before, old @flight.position) or before.has_bought_this_week { fails }
   claim if succeeds { @flight.is_moored }
@@ -281,6 +303,10 @@ pub fn Game.begin_year(edit self) {
   // The kingdom begins the spring with full power, where it spent the winter.
   claim @year == old @year + 1 and @week == 1 and @accounts is none
   claim @flight.position == old @flight.position and @flight.power == 8 and not @flight.is_moored
+
+  // The new year's accounts open with just what the last year's left.
+  claim old @accounts is some(last_year)
+    and @summer == Summer { opening: last_year.closing, shade_sold: 0, paid_early: 0 }
 
   // Each village sows afresh, and is owed just what the harvest left unpaid.
   claim every at, before in old @neighbors {
