@@ -49,3 +49,15 @@ test "the cheapest grain is bought first, as far as the purse goes" {
   expect buy_grain(lots, 12, edit purse).map(deal => deal.bushels) == bought
   expect purse == left
 }
+
+test "lots of the same price are bought in order, until the need or the purse runs out" {
+  lots = [20, 10, 20, 10, 20].map(price => Lot { bushels: 5, price })
+  (needed, held, bought) = each(
+    (3, 1000, [0, 3, 0, 0, 0]),
+    (17, 1000, [5, 5, 2, 5, 0]),
+    (25, 79, [0, 5, 0, 2, 0]),
+    (25, 339, [5, 5, 5, 5, 1]),
+  )
+  var purse: Crowns = held
+  expect buy_grain(lots, needed, edit purse).map(deal => deal.bushels) == bought
+}

@@ -169,3 +169,12 @@ test "an advance that ends up as credit is listed when it's paid, and not again 
   expect crowns_in(second) == "6; 0; 0; +16,560; -5,200; -11,361; 5"
   expect second.contains("Too few hands") and game.is_over()
 }
+
+test "villages with the same price are bought from in alphabetical order" {
+  var game = Game.new(1, 3)
+  page = say(edit game, weeks(20))
+  expect crowns_in(page) == "2,000; 0; 0; +20,000; -6,302; -15,686; 12"
+  expect page.lines().has("Grain      For sale  Price  Bought  Crowns  Goodwill  Uses the basket")
+  expect page.lines().has("Quarle          389     23     389   8,947        60  yes")
+  expect page.lines().has("Thorn           393     23     293   6,739        60  yes")
+}

@@ -12,3 +12,7 @@ test "each village has its houses, eleven wheat fields and eight pastures" {
   expect all_squares().count(square => square.ground() == :field(village, :wheat)) == 11
   expect all_squares().count(square => square.ground() == :field(village, :pasture)) == 8
 }
+
+test "the villages are in alphabetical order, which settles who is paid or sells first" {
+  expect Village.all.map(village => village.title).is_sorted()
+}
