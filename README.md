@@ -59,8 +59,9 @@ don't rule out a crash.
 - The first year's accounts open with 2,000 crowns, and each later year's with just what the last
   year's left. That each figure is printed in its own row is only tested.
 - A village sells at most half its wheat, and you buy no more than your households need. Nobody goes
-  hungry while there's grain for sale that you could afford. What grain costs, and buying the
-  cheapest first, are only tested.
+  hungry while there's grain for sale that you could afford. What grain costs is only tested.
+- The cheapest grain is bought first, and villages with the same price are bought from in the order
+  that they're listed. That the list is alphabetical is only tested.
 
 **Flying and time**
 - A flight takes its cost in power, and before harvest is refused only if you lack that or are

@@ -87,6 +87,13 @@ pub fn reckon(
       or result.closing < deal.price
   }
 
+  // Of all the grain that's for sale, the cheapest is bought first, and a tie goes by village.
+  claim is_cheapest_first(result.lots, result.purchases)
+  claim every at, neighbor in result.neighbors {
+    result.lots[at].price == result.purchases[at].price
+      and (not neighbor.uses_basket() or result.lots[at].bushels == neighbor.farm.wheat() / 2)
+  }
+
   rents = households * rent_per_household
   bread_needed = households * bushels_per_household
   var purse: Crowns = summer.balance() + rents
@@ -165,7 +172,19 @@ fn lot_of(neighbor: Neighbor, grain_price: Price) -> Lot {
   }
 }
 
-// Buys the cheapest grain first, until there's enough or the purse runs out.
+// A lot isn't touched while any is left of a cheaper one, or of an earlier one at the same price.
+spec fn is_cheapest_first(lots: [Lot], purchases: [Deal]) -> Bool {
+  purchases.size == lots.size and every first in 0..lots.size {
+    every then in 0..lots.size {
+      if (lots[first].price, first) < (lots[then].price, then) and purchases[then].bushels > 0 {
+        purchases[first].bushels == lots[first].bushels
+      }
+    }
+  }
+}
+
+// Buys the cheapest grain first, until there's enough or the purse runs out. The sort is stable, so
+// lots of the same price stay in the villages' order, which is alphabetical.
 fn buy_grain(lots: [Lot], needed: Int, edit purse: Crowns) -> List<Deal> {
   require needed >= 0
 
@@ -180,6 +199,8 @@ fn buy_grain(lots: [Lot], needed: Int, edit purse: Crowns) -> List<Deal> {
   claim bought == needed
     or every at, deal in result { deal.bushels == lots[at].bushels or purse < deal.price }
 
+  claim is_cheapest_first(lots, result)
+
   var purchases = lots.map(lot => Deal { bushels: 0, price: lot.price }), wanted = needed
   sellers = List.filled_by(lots.size, at => at)
   prove every at in 0..lots.size { sellers[at] == at and sellers.has(at) }
@@ -188,6 +209,7 @@ fn buy_grain(lots: [Lot], needed: Int, edit purse: Crowns) -> List<Deal> {
   for turn, at in cheapest_first {
     invariant wanted == needed - purchases.sum(deal => deal.bushels)
     invariant every seller, deal in purchases { deal.price == lots[seller].price }
+    invariant is_cheapest_first(lots, purchases)
     invariant wanted == 0 or every done in 0..lots.size {
       not cheapest_first[..turn].has(done)
         or purchases[done].bushels == lots[done].bushels
