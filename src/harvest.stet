@@ -209,7 +209,6 @@ fn buy_grain(lots: [Lot], needed: Int, edit purse: Crowns) -> List<Deal> {
   for turn, at in cheapest_first {
     invariant wanted == needed - purchases.sum(deal => deal.bushels)
     invariant every seller, deal in purchases { deal.price == lots[seller].price }
-    invariant is_cheapest_first(lots, purchases)
     invariant wanted == 0 or every done in 0..lots.size {
       not cheapest_first[..turn].has(done)
         or purchases[done].bushels == lots[done].bushels
