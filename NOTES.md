@@ -11,17 +11,24 @@ None.
    beneath the kingdom, and nowhere else.
 4. I never spend power or crowns that I don't have, and an order that can't be obeyed costs nothing.
 5. The harvest accounts add up: every crown that came or went in a year is in that year's accounts,
-   once, and the first six rows of the table of crowns add up to the seventh.
+   once, and the first seven rows of the table of crowns add up to the eighth.
 6. A village that has left the basket neither bargains nor sells me grain.
 7. What I'm told that I'll save or spoil in a week is what I do, and not what the weather does.
 8. Shade that I've sold stays where I sold it until the week ends.
-9. A village's unpaid claim is paid at harvest, before any bread, if the treasury can meet it.
+9. A village's unpaid claim is paid at harvest, before the harvest's bread, if the treasury can meet
+   it.
 10. Each year's accounts open with just what the last year's left, and the first with 2,000 crowns.
+11. No bread appears or vanishes. The granary always holds all that I've bought in the reign less all
+    that's been eaten, and never more than 400.
+12. Splitting a purchase into several, one straight after another, never changes what it costs.
+13. The figure in `market` is true. At that price a harvest today would feed everyone, and at one
+    crown more it wouldn't.
 
 ## Other rules that a player would notice
 The game's own `rules` page (src/manual.stet) gives the numbers, and has to change when they do.
 - The kingdom is three squares on a side, and all of it stays over the vale. Its shadow needn't.
-- It stores up to 8 power, and begins each spring full, where it spent the winter.
+- It stores up to 8 power, less 1 for each full 100 bushels aboard, and loses any more at once. It
+  begins each spring full, where it spent the winter.
 - The three-week forecast is always right. Each year has its own weather, with two droughts and
   two hailstorms.
 - The basket reaches a village's houses from 7 squares away, less the height. Harvest business is
@@ -44,13 +51,29 @@ The game's own `rules` page (src/manual.stet) gives the numbers, and has to chan
 - Each week's rescue of a standing crop may be sold, even if the crop would have died by now without
   earlier shade. There's no refund if the weather or the kingdom spoils it later.
 - Saved bushels count against a village's loss whether they were sold, given or never bargained for.
-- The cheapest grain is bought first, and villages with the same price are bought from in
+- A bushel bought ahead costs the village's harvest price, at today's market price and goodwill, plus
+  1 for every full 10 that it has sold me since spring. Goodwill that paying its claim would win
+  doesn't count until it's paid.
+- Grain bought ahead is old grain, so it changes no crop, claim, goodwill, market price or harvest
+  offer. A purchase moors me, and a refused one doesn't.
+- `buy` is all or nothing. It's refused for the first of these: a missing or bad count, a name that's
+  no village's, a village that won't talk, too little room, too few crowns. A whole number is a good
+  count however long it is.
+- An order that can't be read, such as `buy y 0` or `pay y 0`, is told so even in winter.
+- The "harvest today" in `market` takes the crops and goodwill as they stand, before this week's
+  weather and shade. It collects the rents and pays the claims, with the goodwill that they win.
+- At harvest the granary is eaten first, and only the rest is bought. It's never taken for claims,
+  and stays mine if its seller leaves the basket.
+- At harvest the cheapest grain is bought first, and villages with the same price are bought from in
   alphabetical order.
-- A village sells at most half its wheat. No grain is stored. When bread is short, up to three
-  bushels are bought that are too few to keep another household.
+- A village sells at most half its wheat at harvest. When bread is short, all that I can afford is
+  bought, and up to three bushels that are too few to keep another household stay in the granary.
 - If the treasury can't meet every claim at harvest, villages are paid in alphabetical order.
-- The table of crowns has seven rows: "Treasury in spring", "Shade sold", "Claims paid early",
-  "Rents", the claims at the market price, "Grain" and "Crowns left". An empty row shows 0.
+- The table of crowns has eight rows: "Treasury in spring", "Shade sold", "Claims paid early",
+  "Grain bought ahead", "Rents", the claims at the market price, "Grain" and "Crowns left".
+- The table of bushels follows it, with "Granary in spring", "Bought ahead", "Bought at harvest",
+  "Eaten" and "Bushels left". In both tables, an empty row shows 0.
+- "Bread is short" counts the granary too, and "Up come" counts only what's bought at harvest.
 - "Shade sold" is all that villages paid for shade in the year's weeks 1 to 20, and "Claims paid
   early" is all that `pay` cost in them, at the prices really paid. Gifts, rejected offers and
   orders that can't be obeyed add nothing.
