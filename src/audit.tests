@@ -61,6 +61,8 @@ type Audit {
   treasury: Int = 2000,
   left_last_year: Int = 2000,
   receipts: List<Int> = [],  // The crowns from each of this year's bargains. A payment is negative.
+  granary: Int = 0,
+  granary_in_spring: Int = 0,
   bushels_lost: [Int; 5] = [0; 5],
   bushels_paid: [Int; 5] = [0; 5],
 }
@@ -131,6 +133,7 @@ fn Audit.check_status(self, page: Str) {
     == "Over {@kingdom.center.label()} at height {height}. "
       + "Power {@power}/8 (+{5 - height} a week). The basket reaches {7 - height} squares."
   expect numbers(purse) == [@treasury, @grain_price()]
+  expect purse.ends_with(" a bushel. Granary {@granary}/400.")
 }
 
 fn Audit.check_opening(self, page: Str) {
@@ -367,16 +370,24 @@ fn Audit.check_accounts(edit self, page: Str) {
   if @year == 3 and @households >= 150 { @check_verdict(page) }
 }
 
-fn Audit.check_bread(edit self, page: Str, bread: Int) {
+fn Audit.check_bread(edit self, page: Str, bought: Int) {
+  bread = @granary + bought
   if bread == @households * 4 {
     expect page.contains(
-      "Up come {bread.with_commas()} bushels, and every household has its bread."
+      "Up come {bought.with_commas()} bushels, and every household has its bread."
     )
   } else {
     shortage = page.lines().filter(line => line.starts_with("Bread is")).flat_map(numbers)
     expect shortage == [@households * 4 - bread, @households - bread / 4]
     @households = bread / 4
   }
+
+  expect row(page, "Granary in spring") == [@granary_in_spring]
+  expect row(page, "Bought at harvest") == [bought]
+  expect row(page, "Eaten") == [-4 * @households]
+  @granary = bread % 4
+  @granary_in_spring = @granary
+  expect row(page, "Bushels left") == [@granary]
 
   expect page.contains("Too few hands") == (@households < 150)
   expect page.ends_with("Type next for spring.") == (@households >= 150 and @year < 3)

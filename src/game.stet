@@ -4,7 +4,8 @@ import ./bargain { Crowns, Outcome, will_talk }
 import ./books { Books }
 import ./calendar { Week, last_week }
 import ./flight { Flight }
-import ./harvest { Accounts, Households, Summer, bushels_per_household, cost }
+import ./granary { Stock }
+import ./harvest { Accounts, Households, Summer, cost }
 import ./market { Price, Stance, max_mood }
 import ./neighbor { Neighbor, Sky }
 import ./shadow { Position }
@@ -21,6 +22,7 @@ pub type Years = Int where it >= 1
 pub type Game {
   pub readonly seed: Int,
   pub readonly treasury: Crowns = first_treasury,
+  pub readonly stock: Stock = 0,
   summer: Summer = Summer { opening: first_treasury },
   pub readonly households: Households = first_households,
   pub readonly years: Years,
@@ -283,7 +285,8 @@ fn Game.reap(edit self) {
   @books = proof_only(@books.with_harvest(accounts))
   @neighbors = accounts.neighbors
   @treasury = accounts.closing
-  @households = accounts.bread_bought() / bushels_per_household
+  @stock = accounts.bread_left()
+  @households = accounts.households_fed()
   @accounts = accounts
 }
 
@@ -320,7 +323,7 @@ pub fn Game.begin_year(edit self) {
   @week = 1
   @year_weather = weather.for_year(@seed, @year)
   @flight = Flight.new(@flight.position)
-  @summer = Summer { opening: @treasury }
+  @summer = Summer { opening: @treasury, opening_stock: @stock }
   @accounts = none
   for edit neighbor in @neighbors { neighbor.begin_year() }
 }

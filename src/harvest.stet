@@ -1,5 +1,6 @@
 // The year's reckoning. Rents come in, claims are paid, and what's left goes to buy bread.
 import ./bargain { Crowns }
+import ./granary { Stock }
 import ./market { Price }
 import ./neighbor { Deal, Neighbor }
 
@@ -12,10 +13,17 @@ pub type Households = Int where it >= 0
 // A village's grain, as it's offered to the kingdom.
 pub data Lot { bushels: Size, price: Price }
 
-// The crowns that a year began with, and those that its bargains have brought in and paid out.
-pub data Summer { opening: Crowns, shade_sold: Crowns = 0, paid_early: Crowns = 0 }
+// The crowns and bushels that a year began with, and those that have come and gone by basket.
+pub data Summer {
+  opening: Crowns,
+  shade_sold: Crowns = 0,
+  paid_early: Crowns = 0,
+  opening_stock: Stock = 0,
+}
 
 pub fn Summer.balance(self) -> Int { @opening + @shade_sold - @paid_early }
+
+pub fn Summer.stock(self) -> Int { @opening_stock }
 
 // Each list has an item for each village, in order.
 pub data Accounts {
@@ -31,6 +39,18 @@ pub data Accounts {
 }
 
 pub fn Accounts.bread_bought(self) -> Int { @purchases.sum(deal => deal.bushels) }
+
+// All that there is to eat, from the granary and from the harvest.
+pub fn Accounts.bread(self) -> Int { @summer.stock() + @bread_bought() }
+
+pub fn Accounts.bread_short(self) -> Int { max(@bread_needed - @bread(), 0) }
+
+// A household that can't have all its bread leaves, and eats none.
+pub fn Accounts.households_fed(self) -> Int { min(@bread(), @bread_needed) / bushels_per_household }
+
+pub fn Accounts.bread_eaten(self) -> Int { @households_fed() * bushels_per_household }
+
+pub fn Accounts.bread_left(self) -> Int { @bread() - @bread_eaten() }
 
 // The first six rows of the table of crowns add up to the seventh.
 pub spec fn Accounts.adds_up(self) -> Bool {
@@ -99,7 +119,7 @@ pub fn reckon(
   var purse: Crowns = summer.balance() + rents
   payments = pay_claims(edit neighbors, grain_price, edit purse)
   lots = neighbors.map(neighbor => lot_of(neighbor, grain_price))
-  purchases = buy_grain(lots, bread_needed, edit purse)
+  purchases = buy_grain(lots, max(bread_needed - summer.stock(), 0), edit purse)
   Accounts {
     neighbors,
     grain_price,

@@ -61,3 +61,16 @@ test "lots of the same price are bought in order, until the need or the purse ru
   var purse: Crowns = held
   expect buy_grain(lots, needed, edit purse).map(deal => deal.bushels) == bought
 }
+
+test "the granary is eaten first, and only the rest is bought" {
+  (households, bought, left) = each((250, 600, 0), (100, 0, 0), (99, 0, 4))
+  accounts = reckon(vale_after(0), 16, Summer { opening: 0, opening_stock: 400 }, households)
+  expect accounts.bread_bought() == bought and accounts.bread_left() == left
+  expect accounts.households_fed() == households and accounts.bread_short() == 0
+}
+
+test "the granary isn't taken for a claim that the treasury can't meet" {
+  accounts = reckon(vale_after(1), 20, Summer { opening: 0, opening_stock: 7 }, 2)
+  expect accounts.neighbors[0].grievance() == accounts.neighbors[0].farm.loss() - 8
+  expect (accounts.households_fed(), accounts.bread_short(), accounts.bread_left()) == (1, 1, 3)
+}

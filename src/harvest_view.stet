@@ -7,7 +7,8 @@ import ./wording { bushels, crowns, figures, paragraph, signed }
 
 pub fn page(accounts: Accounts, year: Int) -> Text {
   "== Harvest accounts, year {year} ==\n"
-    + "{claims(accounts)}\n{grain(accounts)}\n{treasury(accounts)}\n{bread(accounts)}"
+    + "{claims(accounts)}\n{grain(accounts)}\n{treasury(accounts)}\n{granary(accounts)}\n"
+    + bread(accounts)
 }
 
 fn claims(accounts: Accounts) -> Text {
@@ -84,10 +85,21 @@ fn treasury(accounts: Accounts) -> Text {
   unicode.format_table(rows, [:left, :right])
 }
 
+fn granary(accounts: Accounts) -> Text {
+  rows: List<List<Text>> = [
+    ["Granary in spring", accounts.summer.opening_stock.with_commas()],
+    ["Bought at harvest", signed(accounts.bread_bought())],
+    ["Eaten", signed(-accounts.bread_eaten())],
+    ["Bushels left", accounts.bread_left().with_commas()],
+  ]
+
+  unicode.format_table(rows, [:left, :right])
+}
+
 fn bread(accounts: Accounts) -> Text {
-  short = accounts.bread_needed - accounts.bread_bought()
+  short = accounts.bread_short()
   if short == 0 {
-    return "Up come {bushels(accounts.bread_needed)}, and every household has its bread."
+    return "Up come {bushels(accounts.bread_bought())}, and every household has its bread."
   }
 
   hungry = short.ceil_div(bushels_per_household).with_noun("household", "households")

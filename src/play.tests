@@ -111,14 +111,17 @@ test "a village doesn't blame a distant kingdom for the drought" {
 
 fn weeks(count: Size) -> Text { List.filled(count, "next").join("; ") }
 
-fn table_of_crowns(page: Str) -> Text {
-  tables = page.split_text("\n\n")
-  tables.first_where(rows => rows.starts_with("Treasury in spring")) else panic("no accounts")
+fn table_from(page: Str, first_row: Str) -> Text {
+  page.split_text("\n\n").first_where(rows => rows.starts_with(first_row)) else panic("no accounts")
 }
 
-fn crowns_in(page: Str) -> Text {
-  table_of_crowns(page).lines().filter_map(line => line.words().last()).join("; ")
+fn last_column(rows: Str) -> Text {
+  rows.lines().filter_map(line => line.words().last()).join("; ")
 }
+
+fn table_of_crowns(page: Str) -> Text { table_from(page, "Treasury in spring") }
+fn crowns_in(page: Str) -> Text { last_column(table_of_crowns(page)) }
+fn bushels_in(page: Str) -> Text { last_column(table_from(page, "Granary in spring")) }
 
 test "the accounts list the summer's crowns, at the prices that were really paid" {
   var game = Game.new(1, 3)
@@ -177,4 +180,11 @@ test "villages with the same price are bought from in alphabetical order" {
   expect page.lines().has("Grain      For sale  Price  Bought  Crowns  Goodwill  Uses the basket")
   expect page.lines().has("Quarle          389     23     389   8,947        60  yes")
   expect page.lines().has("Thorn           393     23     293   6,739        60  yes")
+}
+
+test "bushels too few to keep another household stay in the granary for next year" {
+  var game = Game.new(1, 3)
+  expect say(edit game, "look").ends_with("Grain is 16 a bushel. Granary 0/400.")
+  expect bushels_in(say(edit game, weeks(20))) == "0; +682; -680; 2"
+  expect say(edit game, "next").ends_with("Granary 2/400.")
 }

@@ -5,6 +5,7 @@ import ./calendar { last_week, month }
 import ./crops { wheat_stage }
 import ./flight { max_power, weekly_power }
 import ./game { Game }
+import ./granary
 import ./map
 import ./neighbor { Neighbor, Sky }
 import ./shadow { Position }
@@ -93,5 +94,6 @@ fn status(game: Game, kingdom: Position) -> Text {
 
   "Over {place}. Power {power}/{max_power} (+{weekly_power(kingdom.height)} a week). "
     + "The basket reaches {bargain.reach(kingdom.height)} squares.\n"
-    + "Treasury {crowns(game.treasury)}. Grain is {game.grain_price()} a bushel."
+    + "Treasury {crowns(game.treasury)}. Grain is {game.grain_price()} a bushel. "
+    + "Granary {game.stock}/{granary.capacity}."
 }
