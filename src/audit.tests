@@ -63,6 +63,8 @@ type Audit {
   receipts: List<Int> = [],  // The crowns from each of this year's bargains. A payment is negative.
   granary: Int = 0,
   granary_in_spring: Int = 0,
+  bought_ahead: [Int; 5] = [0; 5],
+  spent_ahead: Int = 0,
   bushels_lost: [Int; 5] = [0; 5],
   bushels_paid: [Int; 5] = [0; 5],
 }
@@ -261,6 +263,29 @@ fn Audit.sell(edit self, village: Village, demand: Int?) {
   }
 }
 
+fn Audit.old_grain_price(self, village: Village, already_sold: Int) -> Int {
+  (@grain_price() * (130 - @standings[Int(village)].goodwill / 2) + 99) / 100 + already_sold / 10
+}
+
+fn Audit.buy(edit self, village: Village, count: Int) {
+  reply = @lower_basket("buy", village, count) else return
+  at = Int(village)
+  cost = List.filled_by(count, nth => @old_grain_price(village, @bought_ahead[at] + nth)).sum()
+  if @granary + count > 400 {
+    expect reply.contains("won't fit") and numbers(reply) == [400 - @granary]
+  } else if cost > @treasury {
+    expect reply.starts_with("That costs") and numbers(reply) == [cost, @treasury]
+  } else {
+    @treasury -= cost
+    @spent_ahead += cost
+    @granary += count
+    @bought_ahead[at] += count
+    @is_moored = true
+    expect numbers(reply) == [count, cost, @treasury]
+    expect reply.contains(village.title) and reply.contains("Granary {@granary}/400")
+  }
+}
+
 fn Audit.check_receipt(edit self, reply: Str, village: Village, figures: [Int]) {
   @is_moored = true
   expect numbers(reply).first_items(figures.size) == figures
@@ -311,6 +336,8 @@ fn Audit.begin_year(edit self) {
 
   @year += 1
   @receipts.clear()
+  @bought_ahead = [0; 5]
+  @spent_ahead = 0
   @power = 8
   @weeks_passed = 0
   @farms = Village.all.map(sown)
@@ -325,6 +352,7 @@ fn Audit.check_accounts(edit self, page: Str) {
   expect row(page, "Treasury in spring") == [@left_last_year]
   expect row(page, "Shade sold") == [@receipts.filter(crowns => crowns > 0).sum()]
   expect row(page, "Claims paid early") == [@receipts.filter(crowns => crowns < 0).sum()]
+  expect row(page, "Grain bought ahead") == [-@spent_ahead]
   expect row(page, "Rents") == [@households * 80]
   @treasury += @households * 80
   funds = copy @treasury
@@ -383,6 +411,7 @@ fn Audit.check_bread(edit self, page: Str, bought: Int) {
   }
 
   expect row(page, "Granary in spring") == [@granary_in_spring]
+  expect row(page, "Bought ahead") == [@bought_ahead.sum()]
   expect row(page, "Bought at harvest") == [bought]
   expect row(page, "Eaten") == [-4 * @households]
   @granary = bread % 4
@@ -412,8 +441,9 @@ fn Audit.check_verdict(self, page: Str) {
 }
 
 // The player steers at random one week in `blunder_odds`. One who `gives_way` follows the haggling
-// by taking a village's terms or making a gift, and then tries to fly off.
-fn audit_reign(seed: Int, blunder_odds: Int, gives_way: Bool) {
+// by taking a village's terms or making a gift, and then tries to fly off. One who `buys_ahead`
+// tries for some grain each week, and now and then for a great deal.
+fn audit_reign(seed: Int, blunder_odds: Int, gives_way: Bool, buys_ahead: Bool = false) {
   var audit = Audit { game: Game.new(seed, 3), seed }, rng = random.new(seed)
   while not audit.game.is_over() {
     if audit.weeks_passed == 20 { audit.begin_year() }
@@ -434,6 +464,11 @@ fn audit_reign(seed: Int, blunder_odds: Int, gives_way: Bool) {
       }
     }
 
+    if buys_ahead {
+      most = if rng.below(4) == 0 { 450 } else { 60 }
+      audit.buy(rng.sample(Village.all, 1)[0], rng.between(1, most))
+    }
+
     if gives_way { audit.fly(audit.kingdom.center, rng.between(1, 2)) }
     audit.end_week()
   }
@@ -447,4 +482,9 @@ test "every preview, receipt and account agrees with the auditor's books" {
 test "the auditor agrees with a reign of blunders, whatever the seed" (seed: Int, gives_way: Bool) {
   set_time_limit(120s)
   audit_reign(seed, 1, gives_way)
+}
+
+test "the auditor agrees with a reign that buys grain ahead" {
+  set_time_limit(120s)
+  audit_reign(each(0..4), each(1, 3, 20), each(false, true), buys_ahead: true)
 }

@@ -1,5 +1,6 @@
 // What comes back up in the basket.
 import ./bargain { Outcome }
+import ./granary
 import ./neighbor { Deal, Neighbor, max_refusals }
 import ./vale { Village }
 import ./wording { bushels, crowns, paragraph }
@@ -75,4 +76,9 @@ pub fn sale(neighbor: Neighbor, outcome: Outcome, treasury: Int) -> Text {
       receipt(neighbor, "You save {title} {bushels(deal.bushels)} as a gift.", treasury)
     :struck(deal) => receipt(neighbor, "{title} pays you {reckoning(deal)}.", treasury)
   }
+}
+
+pub fn purchase(village: Village, count: Int, cost: Int, stock: Int, treasury: Int) -> Text {
+  "You buy {bushels(count)} from {village.title} for {crowns(cost)}.\n"
+    + "Granary {stock}/{granary.capacity}, treasury {treasury.with_commas()}."
 }

@@ -1,5 +1,6 @@
 // Reads the lines that the player types.
 import ./bargain { Crowns }
+import ./granary { Count }
 import ./market { Price }
 import ./shadow { Center, Height, Position }
 import ./vale { Square, Village }
@@ -16,6 +17,7 @@ pub type Command =
   | fly(Course)
   | pay(Village, Price?)
   | sell(Village, Crowns?)
+  | buy(Village, Count)
   | survey
   | next
   | rules
@@ -29,6 +31,7 @@ pub table Mistake | message: Str {
   bad_height      | "Heights run from 1 to 4."
   bad_village     | "Name one village: Nettlebed, Quarle, Rushby, Thorn or Yarrow."
   bad_price       | "A price is a whole number of crowns a bushel, and at least 1."
+  bad_count       | "Give a count of bushels, a whole number of at least 1, as in buy Y 25."
 }
 
 pub fn parse(line: Str) -> Command {
@@ -44,6 +47,11 @@ pub fn parse(line: Str) -> Command {
     ["sell" | "s", name, price] => :sell(parse_village(name), parse_price(price))
     ["give" | "g", name] => :sell(parse_village(name), 0)
     ["pay" | "p" | "sell" | "s" | "give" | "g"] => fail Mistake.bad_village
+    ["buy" | "b"] | ["buy" | "b", _] => fail Mistake.bad_count
+    ["buy" | "b", name, bushels] => {
+      count = parse_count(bushels)  // A bad count is the first thing to be refused.
+      :buy(parse_village(name), count)
+    }
     ["survey"] => :survey
     ["rules"] => :rules
     ["next" | "n"] => :next
@@ -61,6 +69,15 @@ fn parse_village(word: Str) -> Village {
 fn parse_price(word: Str) -> Price {
   number = word.to_int() else fail Mistake.bad_price
   Price.of(number) else fail Mistake.bad_price
+}
+
+fn parse_count(word: Str) -> Count {
+  if word.to_int() is some(number) { return Count.of(number) else fail Mistake.bad_count }
+
+  // A whole number that's too long for an Int is still a count, and is refused as the largest is.
+  digits = word.trim_prefix("+")
+  if digits.is_empty() or not digits.bytes.all(byte => byte.is_digit()) { fail Mistake.bad_count }
+  Int.max_value()
 }
 
 fn parse_course(words: [Str]) -> Course {

@@ -22,3 +22,14 @@ test "a bargain names a village, and perhaps a price" {
     each("pay t 0", "sell t -4", "pay t 1.5", "sell t 99999999999999999999")
   ) fails :bad_price
 }
+
+test "a purchase names a village and a count" {
+  expect parse(each("buy Yarrow 25", "B y 25", "b y +25", "b y 0000000000000000000000025"))
+    == :buy(:yarrow, 25)
+  expect parse(each("buy", "b y", "buy york 0", "buy 25 y")) fails :bad_count
+  expect parse(
+    "buy y {each("0", "-1", "2.5", "+", "ten", "-99999999999999999999")}"
+  ) fails :bad_count
+  expect parse("buy york 25") fails :bad_village
+  expect parse("buy y 25 16") fails :unknown
+}

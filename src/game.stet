@@ -4,7 +4,7 @@ import ./bargain { Crowns, Outcome, will_talk }
 import ./books { Books }
 import ./calendar { Week, last_week }
 import ./flight { Flight }
-import ./granary { Stock }
+import ./granary { Count, Stock }
 import ./harvest { Accounts, Households, Summer, cost }
 import ./market { Price, Stance, max_mood }
 import ./neighbor { Neighbor, Sky }
@@ -224,6 +224,19 @@ pub fn Game.sell(edit self, village: Village, demand: Crowns?) -> Outcome {
 
   @flight.moor()
   outcome
+}
+
+// Returns what the grain cost.
+pub fn Game.buy(edit self, village: Village, count: Count) -> Crowns {
+  proved require @accounts is none
+
+  price = @grain_price()
+  edit seller = @neighbors[Int(village)]
+  crowns = granary.buy(edit seller, edit @treasury, edit @stock, @flight.position, price, count)
+  @summer.spent_ahead += crowns
+  @summer.bought_ahead += count
+  @flight.moor()
+  crowns
 }
 
 pub fn Game.end_week(edit self) {

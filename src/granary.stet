@@ -1,5 +1,41 @@
-// The grain that the kingdom carries.
+// The grain that the kingdom carries, and what it costs to buy it ahead of the harvest.
+import ./bargain { Crowns, silence }
+import ./market { Price }
+import ./neighbor { Neighbor }
+import ./shadow { Position }
 
 pub const capacity = 400
+pub const bushels_per_markup = 10  // A village asks a crown more each time it has sold this many.
 
 pub type Stock = Int where 0 <= it <= capacity  // Bushels aboard.
+pub type Count = Int where it >= 1              // Bushels in one purchase.
+
+pub type Refusal = short_of_room(room: Stock) | short_of_crowns(cost: Int, held: Crowns)
+
+fn markup(already_sold: Int) -> Int { already_sold / bushels_per_markup }
+
+fn cost(neighbor: Neighbor, grain_price: Price, count: Count) -> Crowns {
+  var markups = 0
+  for earlier in 0..count { markups += markup(neighbor.sold_ahead + earlier) }
+  count * market.selling_price(grain_price, neighbor.goodwill) + markups
+}
+
+// Buys all of `count` or none of it, and returns the cost.
+pub fn buy(
+  edit neighbor: Neighbor,
+  edit treasury: Crowns,
+  edit stock: Stock,
+  kingdom: Position,
+  grain_price: Price,
+  count: Count,
+) -> Crowns {
+  if silence(neighbor, kingdom) is some(reason) { fail reason }
+  if count > capacity - stock { fail Refusal.short_of_room(capacity - stock) }
+  crowns = cost(neighbor, grain_price, count)
+  if crowns > treasury { fail Refusal.short_of_crowns(crowns, treasury) }
+
+  neighbor.sell_ahead(count)
+  treasury -= crowns
+  stock += count
+  crowns
+}

@@ -18,12 +18,14 @@ pub data Summer {
   opening: Crowns,
   shade_sold: Crowns = 0,
   paid_early: Crowns = 0,
+  spent_ahead: Crowns = 0,
   opening_stock: Stock = 0,
+  bought_ahead: Stock = 0,
 }
 
-pub fn Summer.balance(self) -> Int { @opening + @shade_sold - @paid_early }
+pub fn Summer.balance(self) -> Int { @opening + @shade_sold - @paid_early - @spent_ahead }
 
-pub fn Summer.stock(self) -> Int { @opening_stock }
+pub fn Summer.stock(self) -> Int { @opening_stock + @bought_ahead }
 
 // Each list has an item for each village, in order.
 pub data Accounts {

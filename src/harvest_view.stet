@@ -76,6 +76,7 @@ fn treasury(accounts: Accounts) -> Text {
     ["Treasury in spring", accounts.summer.opening.with_commas()],
     ["Shade sold", signed(accounts.summer.shade_sold)],
     ["Claims paid early", signed(-accounts.summer.paid_early)],
+    ["Grain bought ahead", signed(-accounts.summer.spent_ahead)],
     ["Rents", signed(accounts.rents)],
     ["Claims, at the market price of {accounts.grain_price}", signed(-cost(accounts.payments))],
     ["Grain", signed(-cost(accounts.purchases))],
@@ -88,6 +89,7 @@ fn treasury(accounts: Accounts) -> Text {
 fn granary(accounts: Accounts) -> Text {
   rows: List<List<Text>> = [
     ["Granary in spring", accounts.summer.opening_stock.with_commas()],
+    ["Bought ahead", signed(accounts.summer.bought_ahead)],
     ["Bought at harvest", signed(accounts.bread_bought())],
     ["Eaten", signed(-accounts.bread_eaten())],
     ["Bushels left", accounts.bread_left().with_commas()],

@@ -16,7 +16,8 @@ pub const orders = """
   sell T 11   Ask Thorn 11 crowns for each bushel that you save it this week.
               In both, leave out the price to take the village's own terms.
   give T      Let Thorn have this week's shade for nothing, and earn goodwill.
-  next        Let the week pass. For these six, the first letter will do.
+  buy Y 25    Buy 25 bushels of Yarrow's old grain for the granary.
+  next        Let the week pass. For these seven, the first letter will do.
   survey      See the soil, and each harvest with and without you.
   rules, help, quit
   """
@@ -47,8 +48,16 @@ pub const rules = """
   GOODWILL  Spoiled crops, unpaid grievances and rejected offers lower it. Deals
             and gifts raise it. At 0, a village leaves the basket: it won't
             bargain or sell you grain until spring, but its claim still stands.
+  GRANARY   It holds 400 bushels. Grain starts the year at 16 and usually ends
+            near 23, so it can pay to buy ahead. A bushel costs what its village
+            would charge at harvest, at today's market price and goodwill, plus
+            1 for every full 10 that it has sold you this year. There's no
+            haggling, it's all or nothing, and a purchase moors you. Grain
+            aboard stays yours, and is never taken for claims.
   HARVEST   After week 20, each household pays 80 crowns. Unpaid claims are paid
-            at the market price, and then each household needs 4 bushels, which
-            friends sell cheaper. The unfed leave for good. You begin with 250
+            at the market price, and then each household needs 4 bushels. The
+            granary counts first, and you buy the rest, which friends sell
+            cheaper. The unfed leave for good, and bushels too few to keep
+            another household stay in the granary. You begin with 250
             households, and with fewer than 150 the kingdom falls.
   """

@@ -3,7 +3,9 @@ import ./calendar { last_week }
 import ./crops { Plot, Stage, field_bushels, wheat_stage }
 import ./flight { climb_cost, weekly_power }
 import ./game { fewest_households, first_households }
+import ./granary
 import ./harvest { bushels_per_household, rent_per_household }
+import ./market
 import ./shadow { Cover, open_sky }
 
 fn says(phrase: Str) -> Bool { rules.words().list().join(" ").contains(phrase) }
@@ -39,4 +41,10 @@ test "the rules give the game's numbers for crops" {
   shaded = pasture.grown(1, :fair, Cover { shade: 100, is_beneath: false })
   expect says("scorches {in_bushels(pasture.tenths - scorched.tenths)} bushels")
   expect says("In a fair week, full shade spoils {in_bushels(pasture.tenths - shaded.tenths)}. ")
+}
+
+test "the rules give the game's numbers for the granary" {
+  expect says("It holds {granary.capacity} bushels.")
+  expect says("Grain starts the year at {market.grain_price(0)} and usually ends near 23,")
+  expect says("plus 1 for every full {granary.bushels_per_markup} that it has sold you this year.")
 }

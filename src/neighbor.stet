@@ -33,6 +33,7 @@ pub type Neighbor {
   pub readonly goodwill: Goodwill = 60,
   pub readonly refusals_this_week: Int = 0,
   pub readonly has_bought_this_week: Bool = false,
+  pub readonly sold_ahead: Size = 0,  // Bushels of old grain, sold to the kingdom this year.
 }
 
 pub fn Neighbor.new(village: Village) -> Neighbor { Neighbor { village, farm: Farm.sown(village) } }
@@ -103,6 +104,8 @@ pub fn Neighbor.buy_shade(edit self, saved_bushels: Int, gifted_crowns: Int) {
   @sway(saved_bushels / saved_bushels_per_point + gifted_crowns / gifted_crowns_per_point)
 }
 
+pub fn Neighbor.sell_ahead(edit self, bushels: Size) { @sold_ahead += bushels }
+
 pub fn Neighbor.refuse(edit self) {
   @refusals_this_week += 1
   @sway(-refusal_offense)
@@ -138,5 +141,6 @@ pub fn Neighbor.begin_year(edit self) {
 
   @ledger.enter_claim(@farm.loss())
   @farm = Farm.sown(@village)
+  @sold_ahead = 0
   if @grievance() == 0 { @goodwill = max(@goodwill, forgiving_goodwill) }
 }

@@ -4,9 +4,11 @@ import ./basket_view
 import ./command { Command, Mistake }
 import ./flight
 import ./game { Game }
+import ./granary
 import ./harvest_view
 import ./manual
 import ./week_view
+import ./wording { bushels, crowns }
 
 const winter = "The fields are bare. Type next for spring."
 
@@ -19,6 +21,7 @@ pub fn respond(edit game: Game, line: Str) -> Reply {
       Silence(silence) => "That village {silence.message}."
       Obstacle(obstacle) => "That village {obstacle.message}."
       flight.Refusal(refusal) => flight_refusal(refusal)
+      granary.Refusal(refusal) => purchase_refusal(refusal)
     }
 
     Reply { text }
@@ -79,6 +82,10 @@ fn obey(edit game: Game, order: Command) -> Reply {
       outcome = game.sell(village, demand)
       basket_view.sale(game.neighbor(village), outcome, game.treasury)
     }
+    :buy(village, count) => {
+      cost = game.buy(village, count)
+      basket_view.purchase(village, count, cost, game.stock, game.treasury)
+    }
     :next => end_week(edit game)
   }
 
@@ -106,5 +113,12 @@ fn flight_refusal(refusal: flight.Refusal) -> Text {
   match refusal {
     :short_of_power(needed, held) => "That takes {needed} power, and you have {held}."
     :moored => "The basket is down, so the kingdom is moored until next week."
+  }
+}
+
+fn purchase_refusal(refusal: granary.Refusal) -> Text {
+  match refusal {
+    :short_of_room(room) => "That won't fit. The granary has room for {bushels(room)}."
+    :short_of_crowns(cost, held) => "That costs {crowns(cost)}, and you have {held.with_commas()}."
   }
 }

@@ -64,7 +64,7 @@ test "the accounts show who has left the basket, and a village that's paid retur
   accounts = wait_for_harvest(edit game)
   expect accounts.lines().any(line => line.starts_with("Yarrow") and line.ends_with("NO"))
   expect accounts.lines().any(line => line.starts_with("Quarle") and line.ends_with("yes"))
-  expect say(edit game, each("fly F5", "pay yarrow", "sell rushby", "look")) == winter
+  expect say(edit game, each("fly F5", "pay yarrow", "sell rushby", "buy q 1", "look")) == winter
   expect say(edit game, "next").contains("Year 2 of 2: May, week 1")
   expect game.neighbor(:yarrow).uses_basket()
 }
@@ -130,6 +130,7 @@ test "the accounts list the summer's crowns, at the prices that were really paid
     Treasury in spring                   2,000
     Shade sold                            +730
     Claims paid early                      -42
+    Grain bought ahead                       0
     Rents                              +20,000
     Claims, at the market price of 23   -5,060
     Grain                              -17,609
@@ -140,43 +141,43 @@ test "the accounts list the summer's crowns, at the prices that were really paid
 test "gifts, rejected offers and orders that can't be obeyed add nothing to the accounts" {
   var game = Game.new(1, 3)
   page = say(edit game, "{weeks(6)}; fly H5 1; sell y 99; give y; sell y; pay n 1; {weeks(14)}")
-  expect crowns_in(page) == "2,000; 0; 0; +20,000; -5,060; -16,920; 20"
+  expect crowns_in(page) == "2,000; 0; 0; 0; +20,000; -5,060; -16,920; 20"
 }
 
 test "too high an offer and a part payment are listed at what they cost, even in the last week" {
   var game = Game.new(1, 3)
   page = say(edit game, "{weeks(19)}; pay y 99; pay r; next")
-  expect crowns_in(page) == "2,000; 0; -1,978; +20,000; -4,324; -15,686; 12"
+  expect crowns_in(page) == "2,000; 0; -1,978; 0; +20,000; -4,324; -15,686; 12"
 }
 
 test "a year's accounts open with what the last year's left, and list only its own sales" {
   var game = Game.new(1, 3)
   _ = say(edit game, "fly E8 1; {weeks(6)}; fly H5 1; sell y; next; sell y; next; fly E8 1")
-  expect crowns_in(say(edit game, weeks(12))) == "2,000; +1,248; 0; +20,000; -2,442; -20,790; 16"
+  expect crowns_in(say(edit game, weeks(12))) == "2,000; +1,248; 0; 0; +20,000; -2,442; -20,790; 16"
 
   _ = say(edit game, "{weeks(5)}; fly H5 1; sell y; next; fly E8 1")
-  expect crowns_in(say(edit game, weeks(15))) == "16; +600; 0; +18,880; -2,550; -16,925; 21"
+  expect crowns_in(say(edit game, weeks(15))) == "16; +600; 0; 0; +18,880; -2,550; -16,925; 21"
 }
 
 test "an advance that ends up as credit is listed when it's paid, and not again when it's used" {
   var game = Game.new(1, 3)
   _ = say(edit game, "{weeks(5)}; pay y; next; fly H5 1; sell y; next; sell y; next; fly E7 1")
   first = say(edit game, weeks(12))
-  expect crowns_in(first) == "2,000; +1,256; -368; +20,000; -3,404; -19,478; 6"
+  expect crowns_in(first) == "2,000; +1,256; -368; 0; +20,000; -3,404; -19,478; 6"
   expect first.contains("Yarrow credits you with 23 bushels")
 
   second = say(edit game, weeks(21))
   yarrow = second.lines().first_where(line => line.starts_with("Yarrow  ")) else panic("no claim")
   [_, _, _, _, prepaid, ..] = yarrow.words().list() else panic("short row")
   expect prepaid == "23"
-  expect crowns_in(second) == "6; 0; 0; +16,560; -5,200; -11,361; 5"
+  expect crowns_in(second) == "6; 0; 0; 0; +16,560; -5,200; -11,361; 5"
   expect second.contains("Too few hands") and game.is_over()
 }
 
 test "villages with the same price are bought from in alphabetical order" {
   var game = Game.new(1, 3)
   page = say(edit game, weeks(20))
-  expect crowns_in(page) == "2,000; 0; 0; +20,000; -6,302; -15,686; 12"
+  expect crowns_in(page) == "2,000; 0; 0; 0; +20,000; -6,302; -15,686; 12"
   expect page.lines().has("Grain      For sale  Price  Bought  Crowns  Goodwill  Uses the basket")
   expect page.lines().has("Quarle          389     23     389   8,947        60  yes")
   expect page.lines().has("Thorn           393     23     293   6,739        60  yes")
@@ -185,6 +186,54 @@ test "villages with the same price are bought from in alphabetical order" {
 test "bushels too few to keep another household stay in the granary for next year" {
   var game = Game.new(1, 3)
   expect say(edit game, "look").ends_with("Grain is 16 a bushel. Granary 0/400.")
-  expect bushels_in(say(edit game, weeks(20))) == "0; +682; -680; 2"
+  expect bushels_in(say(edit game, weeks(20))) == "0; 0; +682; -680; 2"
   expect say(edit game, "next").ends_with("Granary 2/400.")
+}
+
+test "grain bought ahead gets a crown dearer every ten bushels, and moors the kingdom" {
+  var game = Game.new(1, 3)
+  expect say(edit game, "buy y 25")
+    == "You buy 25 bushels from Yarrow for 420 crowns.\nGranary 25/400, treasury 1,580."
+  expect say(edit game, "fly E8 1").contains("moored")
+}
+
+test "a purchase costs the same when it's split" {
+  var game = Game.new(1, 3)
+  expect say(edit game, "b y 7").contains("for 112 crowns")
+  expect say(edit game, "b y 18").ends_with("for 308 crowns.\nGranary 25/400, treasury 1,580.")
+}
+
+test "a purchase is refused for the first reason that applies, and then doesn't moor the kingdom" {
+  var game = Game.new(1, 3)
+  for line in ["buy y", "buy y 0", "buy y 2.5", "buy t 0"] {
+    expect say(edit game, line) == Mistake.bad_count.message
+  }
+
+  for count in ["401", "500", "9223372036854775807", "99999999999999999999"] {
+    expect say(edit game, "buy t {count}").contains("beyond the basket's reach")
+    expect say(edit game, "buy y {count}")
+      == "That won't fit. The granary has room for 400 bushels."
+  }
+
+  expect say(edit game, "buy y 99") == "That costs 2,025 crowns, and you have 2,000."
+  expect say(edit game, "fly E8 1").contains("Over E8 at height 1.")
+  expect say(edit game, "buy y 98").ends_with("for 2,000 crowns.\nGranary 98/400, treasury 0.")
+  expect say(edit game, "buy y 303").ends_with("room for 302 bushels.")
+  expect say(edit game, "buy y 302").starts_with("That costs")
+}
+
+test "a friend sells its old grain cheaper" {
+  var game = Game.new(1, 3)
+  expect say(edit game, "{weeks(6)}; fly H5 1; buy y 10").contains("for 170 crowns")
+  expect say(edit game, "give y").contains("Goodwill 77")
+  expect say(edit game, "buy y 10").contains("for 160 crowns")
+}
+
+test "a village that walks away or leaves the basket sells no more, but takes no grain back" {
+  var game = Game.new(1, 3)
+  _ = say(edit game, "fly B3 1; buy n 10; next; pay n 1; pay n 1")
+  expect say(edit game, "buy n 500").contains("has heard enough offers")
+  while game.neighbor(:nettlebed).uses_basket() { game.end_week() }
+  expect say(edit game, "buy n 500").contains("sends the basket back empty")
+  expect bushels_in(wait_for_harvest(edit game)).starts_with("0; +10; ")
 }
