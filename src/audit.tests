@@ -112,6 +112,8 @@ fn Audit.squares_to(self, square: Square) -> Int {
   max((square.column - @kingdom.center.column).abs(), (square.row - @kingdom.center.row).abs())
 }
 
+fn Audit.most_power(self) -> Int { 8 - @granary / 100 }
+
 fn Audit.fly(edit self, square: Square, height: Int) {
   reply = @say("fly {square.label()} {height}")
   cost = @squares_to(square) + max(2 * (height - @kingdom.height), @kingdom.height - height)
@@ -133,7 +135,8 @@ fn Audit.check_status(self, page: Str) {
   height = @kingdom.height
   expect place
     == "Over {@kingdom.center.label()} at height {height}. "
-      + "Power {@power}/8 (+{5 - height} a week). The basket reaches {7 - height} squares."
+      + "Power {@power}/{@most_power()} (+{5 - height} a week). "
+      + "The basket reaches {7 - height} squares."
   expect numbers(purse) == [@treasury, @grain_price()]
   expect purse.ends_with(" a bushel. Granary {@granary}/400.")
 }
@@ -280,6 +283,7 @@ fn Audit.buy(edit self, village: Village, count: Int) {
     @spent_ahead += cost
     @granary += count
     @bought_ahead[at] += count
+    @power = min(@power, @most_power())
     @is_moored = true
     expect numbers(reply) == [count, cost, @treasury]
     expect reply.contains(village.title) and reply.contains("Granary {@granary}/400")
@@ -323,7 +327,7 @@ fn Audit.end_week(edit self) {
   sky = @this_week()
   for edit fields in @farms { grow(edit fields, sky) }
   @weeks_passed += 1
-  @power = min(@power + 5 - @kingdom.height, 8)
+  @power = min(@power + 5 - @kingdom.height, @most_power())
   @is_moored = false
   for edit standing in @standings { standing = Standing { goodwill: standing.goodwill } }
   if @weeks_passed == 20 { @check_accounts(page) } else { @check_opening(page) }

@@ -1,8 +1,10 @@
 // The kingdom's place in the sky, and the power that moves it.
+import ./granary { Stock }
 import ./shadow { Height, Position }
 
-pub const max_power = 8
-pub const climb_cost = 2  // Crossing a square or sinking a level costs 1.
+const max_power = 8
+pub const bushels_per_power = 100  // Each time this many are aboard, one less can be stored.
+pub const climb_cost = 2           // Crossing a square or sinking a level costs 1.
 
 pub type Power = Int where 0 <= it <= max_power
 
@@ -14,7 +16,11 @@ pub type Flight {
 
 pub type Refusal = short_of_power(needed: Int, held: Power) | moored
 
-pub fn Flight.new(position: Position) -> Flight { Flight { position, power: max_power } }
+pub fn power_limit(cargo: Stock) -> Power { max_power - cargo / bushels_per_power }
+
+pub fn Flight.new(position: Position, cargo: Stock) -> Flight {
+  Flight { position, power: power_limit(cargo) }
+}
 
 pub fn Flight.cost_to(self, target: Position) -> Int {
   // No move is free, and none gives power back.
@@ -42,6 +48,9 @@ pub fn Flight.fly(edit self, target: Position) {
 // Flying comes before bargaining, so that shade that has been sold can't be taken elsewhere.
 pub fn Flight.moor(edit self) { @is_moored = true }
 
+// Power that can't be stored with this much grain aboard is lost.
+pub fn Flight.weigh_down(edit self, cargo: Stock) { @power = min(@power, power_limit(cargo)) }
+
 // The higher the kingdom, the more of its engines' work goes to holding it up.
 pub table weekly_power(height: Height) -> Power {
   1    => 4
@@ -50,7 +59,7 @@ pub table weekly_power(height: Height) -> Power {
   else => 1
 }
 
-pub fn Flight.pass_week(edit self) {
+pub fn Flight.pass_week(edit self, cargo: Stock) {
   @is_moored = false
-  @power = min(@power + weekly_power(@position.height), max_power)
+  @power = min(@power + weekly_power(@position.height), power_limit(cargo))
 }

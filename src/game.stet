@@ -104,7 +104,7 @@ pub fn Game.new(seed: Int, years: Years) -> Game {
     seed,
     years,
     year_weather: weather.for_year(seed, 1),
-    flight: Flight.new(over_the_mere),
+    flight: Flight.new(over_the_mere, cargo: 0),
     neighbors: Village.all.map(village => Neighbor.new(village)),
   }
 }
@@ -235,6 +235,7 @@ pub fn Game.buy(edit self, village: Village, count: Count) -> Crowns {
   crowns = granary.buy(edit seller, edit @treasury, edit @stock, @flight.position, price, count)
   @summer.spent_ahead += crowns
   @summer.bought_ahead += count
+  @flight.weigh_down(@stock)
   @flight.moor()
   crowns
 }
@@ -280,7 +281,7 @@ pub fn Game.end_week(edit self) {
 
   sky = @sky()
   for edit neighbor in @neighbors { neighbor.pass_week(sky) }
-  @flight.pass_week()
+  @flight.pass_week(@stock)
   if @week < last_week { @week += 1 } else { @reap() }
 }
 
@@ -335,7 +336,7 @@ pub fn Game.begin_year(edit self) {
   @year += 1
   @week = 1
   @year_weather = weather.for_year(@seed, @year)
-  @flight = Flight.new(@flight.position)
+  @flight = Flight.new(@flight.position, @stock)
   @summer = Summer { opening: @treasury, opening_stock: @stock }
   @accounts = none
   for edit neighbor in @neighbors { neighbor.begin_year() }

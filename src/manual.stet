@@ -25,6 +25,8 @@ pub const orders = """
 pub const rules = """
   POWER     Crossing a square or sinking a level takes 1, and climbing takes 2.
             You regain 4 a week at height 1, down to 1 a week at height 4.
+            You can store 8, less 1 for each full 100 bushels in the granary,
+            and any more is lost at once.
   SHADE     It falls to your north, and sweeps from west to east each day. The
             higher you are and the later the year, the further and thinner it
             falls. Nobody claims for shade that falls outside the vale.

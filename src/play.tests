@@ -237,3 +237,12 @@ test "a village that walks away or leaves the basket sells no more, but takes no
   expect say(edit game, "buy n 500").contains("sends the basket back empty")
   expect bushels_in(wait_for_harvest(edit game)).starts_with("0; +10; ")
 }
+
+test "each full hundred bushels aboard lowers the power that can be stored" {
+  var game = Game.new(1, 3)
+  page = say(edit game, "buy n 25; buy q 25; buy r 25; buy y 24; look")
+  expect page.contains("Power 8/8") and page.ends_with("Granary 99/400.")
+  expect say(edit game, "buy y 1").starts_with("You buy 1 bushel from Yarrow for 18 crowns.")
+  expect say(edit game, "look").contains("Power 7/7")
+  expect say(edit game, "next; fly I7 4") == "That takes 8 power, and you have 7."
+}

@@ -3,7 +3,7 @@ import unicode
 import ./bargain
 import ./calendar { last_week, month }
 import ./crops { wheat_stage }
-import ./flight { max_power, weekly_power }
+import ./flight { power_limit, weekly_power }
 import ./game { Game }
 import ./granary
 import ./map
@@ -92,8 +92,8 @@ fn status(game: Game, kingdom: Position) -> Text {
     return "Only looking. Flying to {place} takes {cost} power, and you have {power}."
   }
 
-  "Over {place}. Power {power}/{max_power} (+{weekly_power(kingdom.height)} a week). "
-    + "The basket reaches {bargain.reach(kingdom.height)} squares.\n"
+  "Over {place}. Power {power}/{power_limit(game.stock)} "
+    + "(+{weekly_power(kingdom.height)} a week). The basket reaches {bargain.reach(kingdom.height)} squares.\n"
     + "Treasury {crowns(game.treasury)}. Grain is {game.grain_price()} a bushel. "
     + "Granary {game.stock}/{granary.capacity}."
 }
