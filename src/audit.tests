@@ -290,6 +290,45 @@ fn Audit.buy(edit self, village: Village, count: Int) {
   }
 }
 
+// A harvest today, with every bushel that's for sale laid out in order of price.
+fn Audit.would_feed_all(self, market_price: Int) -> Bool {
+  var purse = @treasury + @households * 80, for_sale = List<Int>()
+  for at, village in Village.all {
+    paid = min(max(@unpaid(village), 0), purse / market_price)
+    purse -= paid * market_price
+    if @standings[at].goodwill == 0 { continue }
+
+    goodwill = min(@standings[at].goodwill + paid / 12, 100)
+    for_sale.grow_by(@wheat(village) / 2, (market_price * (130 - goodwill / 2) + 99) / 100)
+  }
+
+  needed = @households * 4 - @granary
+  for_sale.size >= needed and for_sale.sorted()[..needed].sum() <= purse
+}
+
+fn Audit.check_market(edit self) {
+  page = @say("market")
+  for at, village in Village.all {
+    sold = @bought_ahead[at]
+    if @silence(village) is some(silence) {
+      expect row(page, village.title) == [sold]
+      expect line_of(page, village.title).ends_with(silence.label)
+    } else {
+      expect row(page, village.title) == [sold, @old_grain_price(village, sold)]
+    }
+  }
+
+  var too_dear = 16
+  while @would_feed_all(too_dear) { too_dear += 1 }
+  expect page.ends_with(
+    if too_dear == 16 {
+      "Some will go hungry even at 16, as things stand."
+    } else {
+      "Everyone eats if grain is at most {too_dear - 1} at harvest, as things stand."
+    }
+  )
+}
+
 fn Audit.check_receipt(edit self, reply: Str, village: Village, figures: [Int]) {
   @is_moored = true
   expect numbers(reply).first_items(figures.size) == figures
@@ -308,6 +347,7 @@ fn Audit.check_rejection(edit self, reply: Str, village: Village) {
 
 fn Audit.end_week(edit self) {
   @check_survey()
+  @check_market()
   preview = @say("look")
   expect preview.contains("This week  This year  Grievance  Goodwill  In the basket\n")
   @check_status(preview)

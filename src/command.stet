@@ -18,6 +18,7 @@ pub type Command =
   | pay(Village, Price?)
   | sell(Village, Crowns?)
   | buy(Village, Count)
+  | market
   | survey
   | next
   | rules
@@ -52,6 +53,7 @@ pub fn parse(line: Str) -> Command {
       count = parse_count(bushels)  // A bad count is the first thing to be refused.
       :buy(parse_village(name), count)
     }
+    ["market" | "m"] => :market
     ["survey"] => :survey
     ["rules"] => :rules
     ["next" | "n"] => :next

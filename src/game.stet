@@ -8,6 +8,7 @@ import ./granary { Count, Stock }
 import ./harvest { Accounts, Households, Summer, cost }
 import ./market { Price, Stance, max_mood }
 import ./neighbor { Neighbor, Sky }
+import ./outlook
 import ./shadow { Position }
 import ./vale { Square, Village }
 import ./weather { Weather }
@@ -132,6 +133,13 @@ pub fn Game.stance(self, village: Village) -> Stance {
   // Moods take the seed's negative streams, since the weather has the positive ones.
   var rng = random.stream(@seed, -((@year * last_week + @week) * Village.all.size + Int(village)))
   market.stance(village, @grain_price(), @neighbor(village).goodwill, rng.between(0, max_mood))
+}
+
+// The highest market price at which a harvest today would feed every household.
+pub fn Game.highest_price(self) -> Price? {
+  require @accounts is none and not @is_deserted()
+
+  outlook.highest_price(@neighbors, @summer, @households)
 }
 
 pub fn Game.fly(edit self, target: Position) {

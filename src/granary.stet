@@ -12,12 +12,16 @@ pub type Count = Int where it >= 1              // Bushels in one purchase.
 
 pub type Refusal = short_of_room(room: Stock) | short_of_crowns(cost: Int, held: Crowns)
 
-fn markup(already_sold: Int) -> Int { already_sold / bushels_per_markup }
+// What a village asks for one bushel, once `earlier` more have been added to what it has sold.
+pub fn bushel_price(neighbor: Neighbor, grain_price: Price, earlier: Size = 0) -> Price {
+  markup = (neighbor.sold_ahead + earlier) / bushels_per_markup
+  market.selling_price(grain_price, neighbor.goodwill) + markup
+}
 
 fn cost(neighbor: Neighbor, grain_price: Price, count: Count) -> Crowns {
-  var markups = 0
-  for earlier in 0..count { markups += markup(neighbor.sold_ahead + earlier) }
-  count * market.selling_price(grain_price, neighbor.goodwill) + markups
+  var crowns: Crowns = 0
+  for earlier in 0..count { crowns += bushel_price(neighbor, grain_price, earlier) }
+  crowns
 }
 
 // Buys all of `count` or none of it, and returns the cost.

@@ -17,7 +17,8 @@ pub const orders = """
               In both, leave out the price to take the village's own terms.
   give T      Let Thorn have this week's shade for nothing, and earn goodwill.
   buy Y 25    Buy 25 bushels of Yarrow's old grain for the granary.
-  next        Let the week pass. For these seven, the first letter will do.
+  market      See what old grain costs, and how dear a harvest you can afford.
+  next        Let the week pass. For these eight, the first letter will do.
   survey      See the soil, and each harvest with and without you.
   rules, help, quit
   """
@@ -56,6 +57,9 @@ pub const rules = """
             1 for every full 10 that it has sold you this year. There's no
             haggling, it's all or nothing, and a purchase moors you. Grain
             aboard stays yours, and is never taken for claims.
+  MARKET    It gives each village's next price, and the highest market price at
+            which a harvest today would feed everyone. That counts the rents,
+            the claims and the granary, but not the weeks still to come.
   HARVEST   After week 20, each household pays 80 crowns. Unpaid claims are paid
             at the market price, and then each household needs 4 bushels. The
             granary counts first, and you buy the rest, which friends sell

@@ -2,7 +2,7 @@
 import ./vale { Village }
 
 pub const max_mood = 15
-const plenty_price = 16
+pub const plenty_price = 16
 const shortage_per_crown = 250  // Each time the vale loses this much wheat, the price rises by one.
 
 pub type Price = Int where it >= 1  // Crowns a bushel.

@@ -7,6 +7,7 @@ import ./game { Game }
 import ./granary
 import ./harvest_view
 import ./manual
+import ./market_view
 import ./week_view
 import ./wording { bushels, crowns }
 
@@ -33,7 +34,10 @@ fn obey(edit game: Game, order: Command) -> Reply {
   claim if fails { identical(game, old game) }
 
   // Looking is free, and nothing can be done in winter but to wait for spring.
-  claim if order is :look(_) | :survey | :help | :rules | :quit { identical(game, old game) }
+  claim if order is :look(_) | :market | :survey | :help | :rules | :quit {
+    identical(game, old game)
+  }
+
   claim if old game.accounts is not none and order is not :next { identical(game, old game) }
 
   // A flight goes where it was told to.
@@ -69,6 +73,7 @@ fn obey(edit game: Game, order: Command) -> Reply {
     }
     _ if game.accounts is not none => "{winter}"
     :look(course) => week_view.from(game, course.from(game.flight.position))
+    :market => market_view.page(game)
     :survey => week_view.survey(game)
     :fly(course) => {
       game.fly(course.from(game.flight.position))

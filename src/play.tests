@@ -64,7 +64,8 @@ test "the accounts show who has left the basket, and a village that's paid retur
   accounts = wait_for_harvest(edit game)
   expect accounts.lines().any(line => line.starts_with("Yarrow") and line.ends_with("NO"))
   expect accounts.lines().any(line => line.starts_with("Quarle") and line.ends_with("yes"))
-  expect say(edit game, each("fly F5", "pay yarrow", "sell rushby", "buy q 1", "look")) == winter
+  expect say(edit game, each("fly F5", "pay yarrow", "sell rushby", "buy q 1", "market", "look"))
+    == winter
   expect say(edit game, "next").contains("Year 2 of 2: May, week 1")
   expect game.neighbor(:yarrow).uses_basket()
 }
@@ -245,4 +246,85 @@ test "each full hundred bushels aboard lowers the power that can be stored" {
   expect say(edit game, "buy y 1").starts_with("You buy 1 bushel from Yarrow for 18 crowns.")
   expect say(edit game, "look").contains("Power 7/7")
   expect say(edit game, "next; fly I7 4") == "That takes 8 power, and you have 7."
+}
+
+fn figure(price: Int) -> Text {
+  "\nEveryone eats if grain is at most {price} at harvest, as things stand."
+}
+
+fn has_row(page: Str, row: Str) -> Bool {
+  page.lines().any(line => line.words().list().join(" ") == row)
+}
+
+test "the market lists what each village has sold and asks, and the dearest harvest that feeds all" {
+  var game = Game.new(1, 3)
+  expect say(edit game, "market") == """
+    Village    Sold you this year  Next bushel
+    Nettlebed                   0  asks 16
+    Quarle                      0  asks 16
+    Rushby                      0  asks 16
+    Thorn                       0  (out of reach)
+    Yarrow                      0  asks 16
+
+    Everyone eats if grain is at most 22 at harvest, as things stand.
+    """
+  expect has_row(say(edit game, "buy y 25; m"), "Yarrow 25 asks 18")
+}
+
+test "grain bought ahead is eaten at harvest, and its odd bushels save the kingdom a year later" {
+  var game = Game.new(1, 3)
+  expect say(edit game, "fly E8 1; buy r 50").contains("for 900 crowns")
+  expect say(edit game, "buy y 50").contains("for 900 crowns")
+  _ = say(edit game, "{weeks(6)}; fly H5 1; sell y; next; sell y; next; fly E8 1; {weeks(11)}")
+  autumn = say(edit game, "market")
+  for row in ["Nettlebed 0 asks 22", "Quarle 0 asks 23", "Rushby 50 asks 30", "Yarrow 50 asks 27"] {
+    expect has_row(autumn, row)
+  }
+
+  expect autumn.ends_with(figure(21))
+
+  first = say(edit game, "next")
+  expect first.contains("""
+    Treasury in spring                   2,000
+    Shade sold                          +1,248
+    Claims paid early                        0
+    Grain bought ahead                  -1,800
+    Rents                              +20,000
+    Claims, at the market price of 22   -2,442
+    Grain                              -18,986
+    Crowns left                             20
+
+    Granary in spring     0
+    Bought ahead       +100
+    Bought at harvest  +863
+    Eaten              -960
+    Bushels left          3
+
+    Bread is 37 bushels short. You watch 10 households climb down the rope.
+    """)
+  expect say(edit game, "buy y 1") == winter and say(edit game, "market") == winter
+
+  opening = say(edit game, "next")
+  expect opening.contains("Power 8/8") and opening.ends_with("Granary 3/400.")
+  spring = say(edit game, "market")
+  expect has_row(spring, "Rushby 0 asks 18") and spring.ends_with(figure(20))
+
+  second = say(edit game, weeks(20))
+  expect crowns_in(second) == "20; 0; 0; 0; +19,200; -4,225; -14,975; 20"
+  expect bushels_in(second) == "3; 0; +599; -600; 2"
+  expect game.households == 150 and second.ends_with(winter)
+}
+
+test "the market's figure allows for the claims that will fall due" {
+  var game = Game.new(1, 3)
+  expect say(edit game, "{weeks(19)}; market").ends_with(figure(18))
+  page = say(edit game, "next")
+  expect crowns_in(page) == "2,000; 0; 0; 0; +20,000; -6,302; -15,686; 12"
+  expect bushels_in(page) == "0; 0; +682; -680; 2"
+}
+
+test "the market says when no price would feed everyone" {
+  var game = Game.new(1, 3)
+  expect say(edit game, "fly B3 1; {weeks(19)}; market")
+    .ends_with("\nSome will go hungry even at 16, as things stand.")
 }

@@ -16,3 +16,11 @@ grep -q 'Your reign ends with the kingdom aloft' short
 { head -c 10000000 /dev/zero | tr '\0' x; echo; yes 'look h5 3' | head -n 20000; echo next; } |
   "$PROGRAM" | tail -n 30 > long
 grep -q 'week 2 of 20' long
+
+# A count of any length is read, and a great many purchases and visits to the market are answered.
+{ printf 'buy y '; head -c 10000000 /dev/zero | tr '\0' 9; echo; } | "$PROGRAM" --seed 1 > huge
+grep -q 'room for 400 bushels' huge
+
+{ yes 'buy y 1' | head -n 20000; yes market | head -n 20000; echo look; } |
+  "$PROGRAM" --seed 1 | tail -n 30 > bought
+grep -q 'Treasury 0 crowns. Grain is 16 a bushel. Granary 98/400.' bought
