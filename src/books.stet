@@ -10,7 +10,13 @@ pub spec data Receipt { deal: Deal, lost_by_then: Int }
 pub spec data Tally { receipts: List<Receipt>, claims: List<Int> }
 
 // `income` is rents and fees for shade. The tallies are in the order of Village.all.
-pub spec data Books { tallies: List<Tally>, income: Int, spent_on_grain: Int }
+pub spec data Books {
+  tallies: List<Tally>,
+  income: Int,
+  spent_on_grain: Int,
+  bushels_bought: Int,
+  bushels_eaten: Int,
+}
 
 pub spec fn Tally.bushels(self) -> Int { @receipts.sum(receipt => receipt.deal.bushels) }
 
@@ -36,6 +42,8 @@ pub spec fn Books.blank(villages: Size) -> Books {
     tallies: range_list(0, villages).map(_ => Tally { receipts: [], claims: [] }),
     income: 0,
     spent_on_grain: 0,
+    bushels_bought: 0,
+    bushels_eaten: 0,
   }
 }
 
@@ -58,7 +66,16 @@ pub spec fn Books.with_sale(self, deal: Deal) -> Books {
   Books { ..self, income: @income + deal.bushels * deal.price }
 }
 
-pub spec fn Books.with_harvest(self, accounts: Accounts) -> Books {
+pub spec fn Books.with_purchase(self, bushels: Int, crowns: Int) -> Books {
+  Books {
+    ..self,
+    spent_on_grain: @spent_on_grain + crowns,
+    bushels_bought: @bushels_bought + bushels,
+  }
+}
+
+// `households` is those that stay for the winter.
+pub spec fn Books.with_harvest(self, accounts: Accounts, households: Int) -> Books {
   require accounts.payments.size == accounts.neighbors.size == @tallies.size
 
   claim result.balance()
@@ -72,6 +89,8 @@ pub spec fn Books.with_harvest(self, accounts: Accounts) -> Books {
     ),
     income: @income + accounts.rents,
     spent_on_grain: @spent_on_grain + cost(accounts.purchases),
+    bushels_bought: @bushels_bought + accounts.purchases.sum(deal => deal.bushels),
+    bushels_eaten: @bushels_eaten + households * 4,
   }
 }
 

@@ -53,19 +53,37 @@ pub type Game {
   claim if @accounts is some(accounts) {
     accounts.summer == @summer and accounts.adds_up()
   } else {
-    @treasury == @summer.opening + @summer.shade_sold - @summer.paid_early
+    @treasury == @summer.opening + @summer.shade_sold - @summer.paid_early - @summer.spent_ahead
   }
 
-  // Only spring sets the opening sum, only a sale is listed as one, and likewise a payment.
+  // No bread appears or vanishes in a whole reign.
+  claim @stock == @books.bushels_bought - @books.bushels_eaten and @stock <= 400
+
+  // Every bushel that came or went this year is in this year's accounts, once.
+  claim if @accounts is some(accounts) {
+    @stock == @summer.stock() + accounts.purchases.sum(deal => deal.bushels) - @households * 4
+  } else {
+    @stock == @summer.opening_stock + @summer.bought_ahead
+  }
+
+  // Grain is heavy.
+  claim @flight.power <= 8 - @stock / 100
+
+  // Only spring sets the opening sums. Only a sale is listed as one, and so for the other deals.
   claim every method except [begin_year] { @summer.opening == old @summer.opening }
+  claim every method except [begin_year] { @summer.opening_stock == old @summer.opening_stock }
   claim every method except [begin_year, sell] { @summer.shade_sold == old @summer.shade_sold }
   claim every method except [begin_year, pay] { @summer.paid_early == old @summer.paid_early }
+  claim every method except [begin_year, buy] { @summer.spent_ahead == old @summer.spent_ahead }
+  claim every method except [begin_year, buy] { @summer.bought_ahead == old @summer.bought_ahead }
 
   // All winter, things stand as the accounts say, so the harvest's payments reach the spring.
   claim if @accounts is some(accounts) {
     accounts.neighbors == @neighbors
       and accounts.closing == @treasury
-      and accounts.purchases.sum(deal => deal.bushels) / 4 == @households
+      and min(@summer.stock() + accounts.purchases.sum(deal => deal.bushels), accounts.bread_needed)
+          / 4
+        == @households
   }
 
   // Each year has its own weather, which nothing that the player does can change.
@@ -100,6 +118,7 @@ pub type Game {
 
 pub fn Game.new(seed: Int, years: Years) -> Game {
   claim result.summer == Summer { opening: 2000, shade_sold: 0, paid_early: 0 }
+  claim result.stock == 0
 
   Game {
     seed,
@@ -243,6 +262,7 @@ pub fn Game.buy(edit self, village: Village, count: Count) -> Crowns {
   crowns = granary.buy(edit seller, edit @treasury, edit @stock, @flight.position, price, count)
   @summer.spent_ahead += crowns
   @summer.bought_ahead += count
+  @books = proof_only(@books.with_purchase(count, crowns))
   @flight.weigh_down(@stock)
   @flight.moor()
   crowns
@@ -276,6 +296,9 @@ pub fn Game.end_week(edit self) {
     @treasury == old @treasury and @households == old @households
   }
 
+  // No household leaves while there's bread aboard that would keep it.
+  claim @households == old @households or (@households < old @households and @stock < 4)
+
   // Claims are paid at the market price, and one is left unpaid only if the crowns ran out on it.
   claim if @accounts is some(accounts) {
     accounts.grain_price == market_price(@neighbors)
@@ -304,11 +327,11 @@ fn Game.reap(edit self) {
     == @neighbors.map(neighbor => neighbor.farm)
   prove accounts.neighbors.sum(neighbor => neighbor.farm.wheat_shortage())
     == @neighbors.sum(neighbor => neighbor.farm.wheat_shortage())
-  @books = proof_only(@books.with_harvest(accounts))
   @neighbors = accounts.neighbors
   @treasury = accounts.closing
   @stock = accounts.bread_left()
   @households = accounts.households_fed()
+  @books = proof_only(@books.with_harvest(accounts, @households))
   @accounts = accounts
 }
 
@@ -327,15 +350,24 @@ pub fn Game.begin_year(edit self) {
 
   // The kingdom begins the spring with full power, where it spent the winter.
   claim @year == old @year + 1 and @week == 1 and @accounts is none
-  claim @flight.position == old @flight.position and @flight.power == 8 and not @flight.is_moored
+  claim @flight.position == old @flight.position and not @flight.is_moored
+  claim @flight.power == 8 - @stock / 100
 
   // The new year's accounts open with just what the last year's left.
   claim old @accounts is some(last_year)
-    and @summer == Summer { opening: last_year.closing, shade_sold: 0, paid_early: 0 }
+    and @summer == Summer {
+      opening: last_year.closing,
+      shade_sold: 0,
+      paid_early: 0,
+      spent_ahead: 0,
+      opening_stock: old @stock,
+      bought_ahead: 0,
+    }
 
   // Each village sows afresh, and is owed just what the harvest left unpaid.
   claim every at, before in old @neighbors {
     @neighbors[at].owed() == before.owed()
+      and @neighbors[at].sold_ahead == 0
       and (before.owed() > 0 or @neighbors[at].goodwill == max(before.goodwill, 25))
       and every field in @neighbors[at].farm.fields { field.real == field.without_kingdom }
   }

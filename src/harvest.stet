@@ -54,10 +54,10 @@ pub fn Accounts.bread_eaten(self) -> Int { @households_fed() * bushels_per_house
 
 pub fn Accounts.bread_left(self) -> Int { @bread() - @bread_eaten() }
 
-// The first six rows of the table of crowns add up to the seventh.
+// The first seven rows of the table of crowns add up to the eighth.
 pub spec fn Accounts.adds_up(self) -> Bool {
   came = @summer.shade_sold + @rents
-  went = @summer.paid_early + cost(@payments) + cost(@purchases)
+  went = @summer.paid_early + @summer.spent_ahead + cost(@payments) + cost(@purchases)
   @summer.opening + came - went == @closing
 }
 
@@ -95,15 +95,16 @@ pub fn reckon(
     neighbor.uses_basket() or result.purchases[at].bushels == 0
   }
 
-  // A village sells at most half its wheat, and the kingdom buys no more than it eats.
+  // A village sells at most half its wheat, and the kingdom buys only what its granary lacks.
   spec bread = result.purchases.sum(deal => deal.bushels)
-  claim 0 <= bread <= households * 4
+  spec lacking = max(households * 4 - summer.stock(), 0)
+  claim 0 <= bread <= lacking and result.bread_needed == households * 4
   claim every at, deal in result.purchases {
     0 <= deal.bushels <= result.neighbors[at].farm.wheat() / 2
   }
 
   // Nobody goes hungry while there's grain for sale that the treasury could buy.
-  claim bread == households * 4 or every at, deal in result.purchases {
+  claim bread == lacking or every at, deal in result.purchases {
     not result.neighbors[at].uses_basket()
       or deal.bushels == result.neighbors[at].farm.wheat() / 2
       or result.closing < deal.price
