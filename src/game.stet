@@ -111,6 +111,11 @@ pub type Game {
       }
   }
 
+  // A village forgets none of the old grain that it has sold until spring.
+  claim every method except [begin_year, buy] {
+    every at, before in old @neighbors { @neighbors[at].sold_ahead == before.sold_ahead }
+  }
+
   // Only spring brings a village back to the basket.
   claim every method except [begin_year] {
     every at, before in old @neighbors { before.uses_basket() or not @neighbors[at].uses_basket() }
@@ -118,7 +123,7 @@ pub type Game {
 
 pub fn Game.new(seed: Int, years: Years) -> Game {
   claim result.summer == Summer { opening: 2000, shade_sold: 0, paid_early: 0 }
-  claim result.stock == 0
+  claim result.stock == 0 and every neighbor in result.neighbors { neighbor.sold_ahead == 0 }
 
   Game {
     seed,
@@ -257,6 +262,35 @@ pub fn Game.sell(edit self, village: Village, demand: Crowns?) -> Outcome {
 pub fn Game.buy(edit self, village: Village, count: Count) -> Crowns {
   proved require @accounts is none
 
+  // A village that will talk sells any amount that fits and that the treasury can pay for.
+  spec before = (old self).neighbor(village)
+  spec asked =
+    granary.charge(market_price(old @neighbors), before.goodwill, before.sold_ahead, count)
+  claim succeeds
+    == (will_talk(before, old @flight.position)
+      and old @stock + count <= 400
+      and asked <= old @treasury)
+
+  // It's all or nothing.
+  claim if fails { identical(self, old self) }
+  claim if succeeds {
+    result == asked and @treasury == old @treasury - asked and @stock == old @stock + count
+  }
+
+  // It moors the kingdom, and takes only the power that can no longer be stored.
+  claim @flight.position == old @flight.position
+  claim if succeeds {
+    @flight.is_moored and @flight.power == min(old @flight.power, 8 - @stock / 100)
+  }
+
+  // Crops, claims, goodwill and the market price are as they were.
+  claim market_price(@neighbors) == market_price(old @neighbors)
+  claim if succeeds {
+    every at, neighbor in old @neighbors {
+      @neighbors[at].has_only_sold(neighbor, if at == Int(village) { count } else { 0 })
+    }
+  }
+
   price = @grain_price()
   edit seller = @neighbors[Int(village)]
   crowns = granary.buy(edit seller, edit @treasury, edit @stock, @flight.position, price, count)
@@ -266,6 +300,20 @@ pub fn Game.buy(edit self, village: Village, count: Count) -> Crowns {
   @flight.weigh_down(@stock)
   @flight.moor()
   crowns
+}
+
+// Two purchases in a row cost just what one of their total does, and are allowed just when it is.
+// So it's the same for any number of parts. This is here for its proof, and the game never calls
+// it.
+pub fn splitting_changes_no_cost(game: Game, village: Village, first: Count, then: Count) -> Bool {
+  require game.accounts is none
+
+  claim result
+
+  var whole = copy game, split = copy game
+  at_once: Int? = some(whole.buy(village, first + then)) catch _ { none }
+  in_parts: Int? = some(split.buy(village, first) + split.buy(village, then)) catch _ { none }
+  at_once == in_parts
 }
 
 pub fn Game.end_week(edit self) {

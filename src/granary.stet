@@ -1,5 +1,5 @@
 // The grain that the kingdom carries, and what it costs to buy it ahead of the harvest.
-import ./bargain { Crowns, silence }
+import ./bargain { Crowns, silence, will_talk }
 import ./market { Price }
 import ./neighbor { Neighbor }
 import ./shadow { Position }
@@ -18,9 +18,24 @@ pub fn bushel_price(neighbor: Neighbor, grain_price: Price, earlier: Size = 0) -
   market.selling_price(grain_price, neighbor.goodwill) + markup
 }
 
+// Each bushel costs the village's harvest price, and 1 for every full 10 that were sold before it.
+pub spec fn charge(grain_price: Int, goodwill: Int, already_sold: Int, count: Int) -> Int {
+  if count <= 0 { return 0 }
+
+  last = (grain_price * (130 - goodwill / 2)).ceil_div(100) + (already_sold + count - 1) / 10
+  charge(grain_price, goodwill, already_sold, count - 1) + last
+}
+
 fn cost(neighbor: Neighbor, grain_price: Price, count: Count) -> Crowns {
+  claim result == charge(grain_price, neighbor.goodwill, neighbor.sold_ahead, count)
+
   var crowns: Crowns = 0
-  for earlier in 0..count { crowns += bushel_price(neighbor, grain_price, earlier) }
+  for earlier in 0..count {
+    invariant crowns == charge(grain_price, neighbor.goodwill, neighbor.sold_ahead, earlier)
+
+    crowns += bushel_price(neighbor, grain_price, earlier)
+  }
+
   crowns
 }
 
@@ -33,6 +48,17 @@ pub fn buy(
   grain_price: Price,
   count: Count,
 ) -> Crowns {
+  spec asked = charge(grain_price, old neighbor.goodwill, old neighbor.sold_ahead, count)
+  claim succeeds
+    == (will_talk(old neighbor, kingdom) and old stock + count <= 400 and asked <= old treasury)
+  claim if succeeds {
+    result == asked and treasury == old treasury - asked and stock == old stock + count
+  } else {
+    identical(neighbor, old neighbor) and treasury == old treasury and stock == old stock
+  }
+
+  claim neighbor.has_only_sold(old neighbor, if succeeds { count } else { 0 })
+
   if silence(neighbor, kingdom) is some(reason) { fail reason }
   if count > capacity - stock { fail Refusal.short_of_room(capacity - stock) }
   crowns = cost(neighbor, grain_price, count)

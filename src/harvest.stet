@@ -154,6 +154,7 @@ pub spec fn is_settlement(before: Neighbor, payment: Deal, after: Neighbor) -> B
     and after.farm == before.farm
     and after.uses_basket() == before.uses_basket()
     and after.has_bought_this_week == before.has_bought_this_week
+    and after.sold_ahead == before.sold_ahead
 }
 
 fn pay_claims(edit neighbors: List<Neighbor>, price: Price, edit purse: Crowns) -> List<Deal> {

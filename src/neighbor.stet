@@ -106,6 +106,12 @@ pub fn Neighbor.buy_shade(edit self, saved_bushels: Int, gifted_crowns: Int) {
 
 pub fn Neighbor.sell_ahead(edit self, bushels: Size) { @sold_ahead += bushels }
 
+// It has sold this much old grain since it was `before`, and is otherwise just as it was.
+pub spec fn Neighbor.has_only_sold(self, before: Neighbor, bushels: Int) -> Bool {
+  @sold_ahead == before.sold_ahead + bushels
+    and self == Neighbor { ..before, sold_ahead: @sold_ahead }
+}
+
 pub fn Neighbor.refuse(edit self) {
   @refusals_this_week += 1
   @sway(-refusal_offense)

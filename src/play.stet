@@ -59,6 +59,10 @@ fn obey(edit game: Game, order: Command) -> Reply {
   claim Game.pay.calls.size == if is_summer and order is :pay(_, _) { 1 } else { 0 }
   claim Game.sell.calls.size == if is_summer and order is :sell(_, _) { 1 } else { 0 }
 
+  // So is a purchase, for the count that the player named.
+  claim before Game.buy(_, village, count) { order == :buy(village, count) }
+  claim Game.buy.calls.size == if is_summer and order is :buy(_, _) { 1 } else { 0 }
+
   // Only `next` lets time pass, and then just one week or one winter.
   claim Game.end_week.calls.size == if is_summer and order is :next { 1 } else { 0 }
   claim Game.begin_year.calls.size == if not is_summer and order is :next { 1 } else { 0 }
