@@ -163,6 +163,14 @@ pub fn Game.stance(self, village: Village) -> Stance {
 pub fn Game.highest_price(self) -> Price? {
   require @accounts is none and not @is_deserted()
 
+  // At that price everyone eats, and at one crown more they don't.
+  claim match result {
+    some(price) => price >= 16
+      and outlook.feeds_all(@neighbors, price, @summer, @households)
+      and not outlook.feeds_all(@neighbors, price + 1, @summer, @households)
+    none => not outlook.feeds_all(@neighbors, 16, @summer, @households)
+  }
+
   outlook.highest_price(@neighbors, @summer, @households)
 }
 
@@ -369,6 +377,10 @@ fn Game.reap(edit self) {
 
   claim @accounts is some(accounts) and accounts.grain_price == market_price(@neighbors)
   claim every at, before in old @neighbors { @neighbors[at].farm == before.farm }
+
+  // This is the harvest that the market's figure is about.
+  claim (@households == old @households)
+    == outlook.feeds_all(old @neighbors, (old self).grain_price(), old @summer, old @households)
 
   accounts = harvest.reckon(@neighbors, @grain_price(), @summer, @households)
   prove accounts.neighbors.map(neighbor => neighbor.farm)

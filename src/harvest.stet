@@ -54,6 +54,11 @@ pub fn Accounts.bread_eaten(self) -> Int { @households_fed() * bushels_per_house
 
 pub fn Accounts.bread_left(self) -> Int { @bread() - @bread_eaten() }
 
+pub spec fn Accounts.has_bread_for(self, households: Int) -> Bool {
+  @summer.opening_stock + @summer.bought_ahead + @purchases.sum(deal => deal.bushels)
+    >= households * 4
+}
+
 // The first seven rows of the table of crowns add up to the eighth.
 pub spec fn Accounts.adds_up(self) -> Bool {
   came = @summer.shade_sold + @rents
@@ -117,6 +122,11 @@ pub fn reckon(
       and (not neighbor.uses_basket() or result.lots[at].bushels == neighbor.farm.wheat() / 2)
   }
 
+  // Friends sell cheaper.
+  claim every at, neighbor in result.neighbors {
+    result.purchases[at].price == (grain_price * (130 - neighbor.goodwill / 2)).ceil_div(100)
+  }
+
   rents = households * rent_per_household
   bread_needed = households * bushels_per_household
   var purse: Crowns = summer.balance() + rents
@@ -154,6 +164,8 @@ pub spec fn is_settlement(before: Neighbor, payment: Deal, after: Neighbor) -> B
     and after.farm == before.farm
     and after.uses_basket() == before.uses_basket()
     and after.has_bought_this_week == before.has_bought_this_week
+    and (not before.uses_basket()
+      or after.goodwill == min(before.goodwill + payment.bushels / 12, 100))
     and after.sold_ahead == before.sold_ahead
 }
 
@@ -197,7 +209,7 @@ fn lot_of(neighbor: Neighbor, grain_price: Price) -> Lot {
 }
 
 // A lot isn't touched while any is left of a cheaper one, or of an earlier one at the same price.
-spec fn is_cheapest_first(lots: [Lot], purchases: [Deal]) -> Bool {
+pub spec fn is_cheapest_first(lots: [Lot], purchases: [Deal]) -> Bool {
   purchases.size == lots.size and every first in 0..lots.size {
     every then in 0..lots.size {
       if (lots[first].price, first) < (lots[then].price, then) and purchases[then].bushels > 0 {
