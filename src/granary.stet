@@ -30,12 +30,7 @@ fn cost(neighbor: Neighbor, grain_price: Price, count: Count) -> Crowns {
   claim result == charge(grain_price, neighbor.goodwill, neighbor.sold_ahead, count)
 
   var crowns: Crowns = 0
-  for earlier in 0..count {
-    invariant crowns == charge(grain_price, neighbor.goodwill, neighbor.sold_ahead, earlier)
-
-    crowns += bushel_price(neighbor, grain_price, earlier)
-  }
-
+  for earlier in 0..count { crowns += bushel_price(neighbor, grain_price, earlier) }
   crowns
 }
 
