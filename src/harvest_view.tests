@@ -49,3 +49,12 @@ test "the accounts carry nothing forward for a village that's paid in full" {
   accounts = harvest.reckon([aggrieved()], 20, Summer { opening: 5000 }, 0)
   expect carried_forward(accounts.neighbors[0]) == ""
 }
+
+test "only what's bought at harvest comes up, but a shortage counts the granary too" {
+  summer = Summer { opening: 0, opening_stock: 3, bought_ahead: 10 }
+  (price, ending) = each(
+    (20, "Up come 27 bushels, and every household has its bread."),
+    (40, "Bread is 7 bushels short. You watch 2 households climb down the rope."),
+  )
+  expect page(harvest.reckon([Neighbor.new(:yarrow)], price, summer, 10), 1).ends_with(ending)
+}
