@@ -19,6 +19,18 @@ Yarrow's pasture, sells the shade at 10 crowns a bushel and settles with Nettleb
 
     printf '%s\n' n n n n n n 'fly H5 1' 'sell yarrow 10' 'pay nettlebed 14' | tmp/main --seed 1
 
+### The granary
+Grain starts each year at 16 and usually ends near 23. `buy Y 25` buys 25 bushels of Yarrow's old
+grain ahead of that, for a granary that holds 400. Each costs what Yarrow would charge at harvest, at
+today's market price and goodwill, plus 1 for every full 10 that it has sold you this year. There's
+no haggling, it's all or nothing, and a purchase moors you. Each full 100 bushels aboard lowers the
+power that you can store by 1.
+
+`market` lists what each village has sold you and asks next, and the highest market price at which a
+harvest today would feed everyone. At harvest, rents and claims come first. The granary then counts
+toward the bread, and only the rest is bought. Bushels too few to keep another household stay aboard
+for next year.
+
 ## What's proved
 The proofs begin once a line has been read as an order, and stop before anything is printed. They
 don't rule out a crash.
@@ -54,14 +66,31 @@ don't rule out a crash.
 
 **The treasury**
 - Every crown that came or went in a year is in that year's accounts, once. The treasury in spring,
-  plus shade sold and rents, less claims paid early, claims at harvest and grain, is what you have
-  left. A bargain is entered at the price really paid, and an offer that isn't taken adds nothing.
+  plus shade sold and rents, less claims paid early, grain bought ahead, and the harvest's claims and
+  grain, is what you have left. A bargain is entered at the price really paid, and an offer that
+  isn't taken adds nothing.
 - The first year's accounts open with 2,000 crowns, and each later year's with just what the last
   year's left. That each figure is printed in its own row is only tested.
-- A village sells at most half its wheat, and you buy no more than your households need. Nobody goes
-  hungry while there's grain for sale that you could afford. What grain costs is only tested.
+- At harvest, a village sells at most half its wheat, at a price that goes by the market and its
+  goodwill. You buy no more than your households need beyond the granary. Nobody goes hungry while
+  there's grain for sale that you could afford.
 - The cheapest grain is bought first, and villages with the same price are bought from in the order
   that they're listed. That the list is alphabetical is only tested.
+
+**The granary**
+- No bread appears or vanishes. The granary always holds all that you've bought in the reign less
+  all that's been eaten, and never more than 400. Each household that stays eats 4 bushels, and none
+  leaves while there's enough aboard to keep it.
+- A village that's in reach and still talking sells any count that fits and that you can afford, at
+  the price above, and nothing else is sold. Which reason a refusal gives is only tested.
+- A purchase moors you, and changes no crop, claim, goodwill or market price.
+- Two purchases in a row from one village cost just what one of their total does, and are allowed
+  just when it is. So however you split a purchase, it costs the same.
+- You never hold more power than 8, less 1 for each full 100 bushels, and a purchase takes only
+  what's above that. How much comes back each week is only tested.
+- At the figure in `market`, a harvest today would feed everyone, and at one crown more it wouldn't.
+  With no figure, it wouldn't at 16. If one price feeds everyone then so does any lower one, so no
+  higher figure would do. The rest of that page is only tested.
 
 **Flying and time**
 - A flight takes its cost in power, and before harvest is refused only if you lack that or are
@@ -75,15 +104,16 @@ don't rule out a crash.
 ## What's only tested or checked
 A separate model checks the sun's path, every square's shade from every place in every week, and
 what shade, rain and hail do to a field. An auditor plays whole reigns, and checks the printed
-forecasts, previews, surveys, terms, receipts, accounts and verdict against that model and its own
-calendar, prices, goodwill and books. It takes the map and each year's weather from the game.
+forecasts, previews, surveys, markets, terms, receipts, accounts and verdict against that model and
+its own calendar, prices, goodwill and books. It takes the map and each year's weather from the game.
 
 Other tests cover the map and the weather, the reading of orders, the villages' secret limits, the
-closing titles, and the rules page's figures for power, crops and the harvest.
+closing titles, and the rules page's figures for power, crops, the granary and the harvest.
 Simple rulers test the balance, so that idling loses and trading wins. That the treasury never goes
 below zero is checked as the game runs.
 
 ## Where things are
 In src/, `sun`, `shadow`, `weather`, `crops` and `farm` are nature. `ledger`, `market`, `neighbor`,
-`bargain` and `harvest` are money. `game` holds a reign, `play` answers a line, and only `main`
-reads or prints. `books` is the record of a reign that the proofs keep, and isn't in the built game.
+`bargain`, `granary` and `harvest` are money, and `outlook` finds the market's figure. `game` holds a
+reign, `play` answers a line, and only `main` reads or prints. `books` is the record of a reign that
+the proofs keep, and isn't in the built game.
