@@ -18,8 +18,8 @@ None.
 9. A village's unpaid claim is paid at harvest, before the harvest's bread, if the treasury can meet
    it.
 10. Each year's accounts open with just what the last year's left, and the first with 2,000 crowns.
-11. No bread appears or vanishes. The granary always holds all that I've bought in the reign less all
-    that's been eaten, and never more than 400.
+11. No bread appears or vanishes. The granary always holds all that I've bought in the reign less
+    all that's been eaten, and never more than 400.
 12. Splitting a purchase into several, one straight after another, never changes what it costs.
 13. The figure in `market` is true. At that price a harvest today would feed everyone, and at one
     crown more it wouldn't.
@@ -51,14 +51,14 @@ The game's own `rules` page (src/manual.stet) gives the numbers, and has to chan
 - Each week's rescue of a standing crop may be sold, even if the crop would have died by now without
   earlier shade. There's no refund if the weather or the kingdom spoils it later.
 - Saved bushels count against a village's loss whether they were sold, given or never bargained for.
-- A bushel bought ahead costs the village's harvest price, at today's market price and goodwill, plus
-  1 for every full 10 that it has sold me since spring. Goodwill that paying its claim would win
-  doesn't count until it's paid.
+- A bushel bought ahead costs the village's harvest price, at today's market price and goodwill,
+  plus 1 for every full 10 that it has sold me since spring. Goodwill that paying its claim would
+  win doesn't count until it's paid.
 - Grain bought ahead is old grain, so it changes no crop, claim, goodwill, market price or harvest
   offer. A purchase moors me, and a refused one doesn't.
-- `buy` is all or nothing. It's refused for the first of these: a missing or bad count, a name that's
-  no village's, a village that won't talk, too little room, too few crowns. A whole number is a good
-  count however long it is.
+- `buy` is all or nothing. It's refused for the first of these: a missing or bad count, a name
+  that's no village's, a village that won't talk, too little room, too few crowns. A whole number is
+  a good count however long it is.
 - An order that can't be read, such as `buy y 0` or `pay y 0`, is told so even in winter.
 - The "harvest today" in `market` takes the crops and goodwill as they stand, before this week's
   weather and shade. It collects the rents and pays the claims, with the goodwill that they win.

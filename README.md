@@ -21,10 +21,10 @@ Yarrow's pasture, sells the shade at 10 crowns a bushel and settles with Nettleb
 
 ### The granary
 Grain starts each year at 16 and usually ends near 23. `buy Y 25` buys 25 bushels of Yarrow's old
-grain ahead of that, for a granary that holds 400. Each costs what Yarrow would charge at harvest, at
-today's market price and goodwill, plus 1 for every full 10 that it has sold you this year. There's
-no haggling, it's all or nothing, and a purchase moors you. Each full 100 bushels aboard lowers the
-power that you can store by 1.
+grain ahead of that, for a granary that holds 400. Each costs what Yarrow would charge at harvest,
+at today's market price and goodwill, plus 1 for every full 10 that it has sold you this year.
+There's no haggling, it's all or nothing, and a purchase moors you. Each full 100 bushels aboard
+lowers the power that you can store by 1.
 
 `market` lists what each village has sold you and asks next, and the highest market price at which a
 harvest today would feed everyone. At harvest, rents and claims come first. The granary then counts
@@ -66,8 +66,8 @@ don't rule out a crash.
 
 **The treasury**
 - Every crown that came or went in a year is in that year's accounts, once. The treasury in spring,
-  plus shade sold and rents, less claims paid early, grain bought ahead, and the harvest's claims and
-  grain, is what you have left. A bargain is entered at the price really paid, and an offer that
+  plus shade sold and rents, less claims paid early, grain bought ahead, and the harvest's claims
+  and grain, is what you have left. A bargain is entered at the price really paid, and an offer that
   isn't taken adds nothing.
 - The first year's accounts open with 2,000 crowns, and each later year's with just what the last
   year's left. That each figure is printed in its own row is only tested.
@@ -105,7 +105,8 @@ don't rule out a crash.
 A separate model checks the sun's path, every square's shade from every place in every week, and
 what shade, rain and hail do to a field. An auditor plays whole reigns, and checks the printed
 forecasts, previews, surveys, markets, terms, receipts, accounts and verdict against that model and
-its own calendar, prices, goodwill and books. It takes the map and each year's weather from the game.
+its own calendar, prices, goodwill and books. It takes the map and each year's weather from the
+game.
 
 Other tests cover the map and the weather, the reading of orders, the villages' secret limits, the
 closing titles, and the rules page's figures for power, crops, the granary and the harvest.
@@ -114,6 +115,6 @@ below zero is checked as the game runs.
 
 ## Where things are
 In src/, `sun`, `shadow`, `weather`, `crops` and `farm` are nature. `ledger`, `market`, `neighbor`,
-`bargain`, `granary` and `harvest` are money, and `outlook` finds the market's figure. `game` holds a
-reign, `play` answers a line, and only `main` reads or prints. `books` is the record of a reign that
-the proofs keep, and isn't in the built game.
+`bargain`, `granary` and `harvest` are money, and `outlook` finds the market's figure. `game` holds
+a reign, `play` answers a line, and only `main` reads or prints. `books` is the record of a reign
+that the proofs keep, and isn't in the built game.

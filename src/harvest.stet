@@ -209,7 +209,7 @@ fn lot_of(neighbor: Neighbor, grain_price: Price) -> Lot {
 }
 
 // A lot isn't touched while any is left of a cheaper one, or of an earlier one at the same price.
-pub spec fn is_cheapest_first(lots: [Lot], purchases: [Deal]) -> Bool {
+spec fn is_cheapest_first(lots: [Lot], purchases: [Deal]) -> Bool {
   purchases.size == lots.size and every first in 0..lots.size {
     every then in 0..lots.size {
       if (lots[first].price, first) < (lots[then].price, then) and purchases[then].bushels > 0 {
