@@ -1,7 +1,11 @@
 # Notes
 
 ## Open questions about the spec
-None.
+- Should `unmoor` work after I've sold shade that week? Its ticket makes no exception, but flying on
+  would break rule 8, and a village would have paid for shade that it never got. So the rule stands,
+  and `unmoor` is refused then, at no cost. Allowing it needs a ruling on what the buyer gets back.
+- Should a gift of shade hold me in the same way? It does, as a sale at no price, since it earns
+  goodwill for the bushels that it's to save.
 
 ## Rules that must always hold
 1. A village claims only the difference between its real harvest and its harvest under the same
@@ -23,6 +27,9 @@ None.
 12. Splitting a purchase into several, one straight after another, never changes what it costs.
 13. The figure in `market` is true. At that price a harvest today would feed everyone, and at one
     crown more it wouldn't.
+14. Hauling up the basket takes exactly 1 power, and moves no crown or bushel.
+15. Hauling up the basket never wins me a fresh hearing. Two rejected offers end a village's talks
+    for the week, wherever I made them from.
 
 ## Other rules that a player would notice
 The game's own `rules` page (src/manual.stet) gives the numbers, and has to change when they do.
@@ -33,6 +40,10 @@ The game's own `rules` page (src/manual.stet) gives the numbers, and has to chan
   two hailstorms.
 - The basket reaches a village's houses from 7 squares away, less the height. Harvest business is
   done at any distance.
+- `unmoor` is refused for the first of these: the basket is already up, I have no power, I've sold
+  or given shade this week. A rejected offer of shade doesn't stop it.
+- While I'm moored, a refused flight and a look from elsewhere both point me to `unmoor`. Once I've
+  sold or given shade, they say that I'm moored until next week.
 - Each village has a secret limit, from its character, its goodwill and the week's mood. It always
   accepts its own terms, and takes no more than it asked even if it's offered more.
 - A village leaves the basket when it runs out of goodwill. It keeps its claim, which still falls
