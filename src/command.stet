@@ -18,6 +18,7 @@ pub type Command =
   | pay(Village, Price?)
   | sell(Village, Crowns?)
   | buy(Village, Count)
+  | unmoor
   | market
   | survey
   | next
@@ -53,6 +54,7 @@ pub fn parse(line: Str) -> Command {
       count = parse_count(bushels)  // A bad count is the first thing to be refused.
       :buy(parse_village(name), count)
     }
+    ["unmoor" | "u"] => :unmoor
     ["market" | "m"] => :market
     ["survey"] => :survey
     ["rules"] => :rules

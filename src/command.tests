@@ -33,3 +33,8 @@ test "a purchase names a village and a count" {
   expect parse("buy york 25") fails :bad_village
   expect parse("buy y 25 16") fails :unknown
 }
+
+test "unmoor takes no more words" {
+  expect parse(each("unmoor", "u", " UNMOOR ")) == :unmoor
+  expect parse(each("unmoor y", "u 1")) fails :unknown
+}

@@ -5,6 +5,7 @@ import ./shadow { Height, Position }
 const max_power = 8
 pub const bushels_per_power = 100  // Each time this many are aboard, one less can be stored.
 pub const climb_cost = 2           // Crossing a square or sinking a level costs 1.
+pub const unmoor_cost = 1
 
 pub type Power = Int where 0 <= it <= max_power
 
@@ -14,7 +15,7 @@ pub type Flight {
   pub readonly is_moored: Bool = false,
 }
 
-pub type Refusal = short_of_power(needed: Int, held: Power) | moored
+pub type Refusal = short_of_power(needed: Int, held: Power) | moored | not_moored | shade_sold
 
 pub fn power_limit(cargo: Stock) -> Power { max_power - cargo / bushels_per_power }
 
@@ -45,8 +46,16 @@ pub fn Flight.fly(edit self, target: Position) {
   @position = target
 }
 
-// Flying comes before bargaining, so that shade that has been sold can't be taken elsewhere.
 pub fn Flight.moor(edit self) { @is_moored = true }
+
+// A sale keeps the basket down, so that shade that has been sold can't be taken elsewhere.
+pub fn Flight.unmoor(edit self, has_sold_shade: Bool) {
+  if not @is_moored { fail Refusal.not_moored }
+  if unmoor_cost > @power { fail Refusal.short_of_power(unmoor_cost, @power) }
+  if has_sold_shade { fail Refusal.shade_sold }
+  @power -= unmoor_cost
+  @is_moored = false
+}
 
 // Power that can't be stored with this much grain aboard is lost.
 pub fn Flight.weigh_down(edit self, cargo: Stock) { @power = min(@power, power_limit(cargo)) }

@@ -174,6 +174,11 @@ pub fn Game.highest_price(self) -> Price? {
   outlook.highest_price(@neighbors, @summer, @households)
 }
 
+// Whether any village has this week's shade. A gift is a sale at no price.
+pub fn Game.has_sold_shade(self) -> Bool {
+  @neighbors.any(neighbor => neighbor.has_bought_this_week)
+}
+
 pub fn Game.fly(edit self, target: Position) {
   proved require @accounts is none
 
@@ -184,6 +189,12 @@ pub fn Game.fly(edit self, target: Position) {
   }
 
   @flight.fly(target)
+}
+
+pub fn Game.unmoor(edit self) {
+  proved require @accounts is none
+
+  @flight.unmoor(@has_sold_shade())
 }
 
 pub fn Game.pay(edit self, village: Village, offer: Price?) -> Outcome {

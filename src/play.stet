@@ -45,12 +45,12 @@ fn obey(edit game: Game, order: Command) -> Reply {
     game.flight.position == course.from(old game.flight.position)
   }
 
-  // Only `fly` moves the kingdom, and only `next` unmoors it.
+  // Only `fly` moves the kingdom, and only `unmoor` and `next` unmoor it.
   claim if order is not :fly(_) or old game.flight.is_moored {
     game.flight.position == old game.flight.position
   }
 
-  claim if order is not :next and old game.flight.is_moored { game.flight.is_moored }
+  claim if order is not :unmoor | :next and old game.flight.is_moored { game.flight.is_moored }
 
   // A bargain is made once, with the village and at the price that the player named.
   spec is_summer = old game.accounts is none
@@ -95,6 +95,10 @@ fn obey(edit game: Game, order: Command) -> Reply {
       cost = game.buy(village, count)
       basket_view.purchase(village, count, cost, game.stock, game.treasury)
     }
+    :unmoor => {
+      game.unmoor()
+      "The basket is up. Power {game.flight.power}/{flight.power_limit(game.stock)}."
+    }
     :next => end_week(edit game)
   }
 
@@ -122,6 +126,8 @@ fn flight_refusal(refusal: flight.Refusal) -> Text {
   match refusal {
     :short_of_power(needed, held) => "That takes {needed} power, and you have {held}."
     :moored => "The basket is down, so the kingdom is moored until next week."
+    :not_moored => "The basket is already up."
+    :shade_sold => "Shade that you've sold or given keeps the kingdom moored until next week."
   }
 }
 

@@ -328,3 +328,84 @@ test "the market says when no price would feed everyone" {
   expect say(edit game, "fly B3 1; {weeks(19)}; market")
     .ends_with("\nSome will go hungry even at 16, as things stand.")
 }
+
+const already_up = "The basket is already up."
+const held_by_shade = "Shade that you've sold or given keeps the kingdom moored until next week."
+
+test "hauling up the basket lets the kingdom fly on, until the next purchase moors it again" {
+  var game = Game.new(1, 3)
+  expect say(edit game, "buy y 25; fly G6").contains("moored")
+  expect say(edit game, "unmoor") == "The basket is up. Power 7/8."
+  expect say(edit game, "fly G6").contains("Over G6 at height 2. Power 5/8")
+  expect say(edit game, "buy t 10").contains("for 160 crowns")
+  expect say(edit game, "fly F6").contains("moored")
+  expect say(edit game, "u") == "The basket is up. Power 4/8."
+  expect say(edit game, "buy y 5").ends_with("for 90 crowns.\nGranary 40/400, treasury 1,330.")
+}
+
+test "a basket that's up is said to be, whatever the power, and one that's down takes 1 to haul" {
+  var game = Game.new(1, 3)
+  expect say(edit game, "u") == already_up
+  expect say(edit game, "look").contains("Power 8/8")
+  expect say(edit game, "fly I7 4").contains("Power 0/8")
+  expect say(edit game, "u") == already_up
+  expect say(edit game, "buy y 1; u") == "That takes 1 power, and you have 0."
+}
+
+test "the basket is hauled up with the power that the grain has left" {
+  var game = Game.new(1, 3)
+  expect say(edit game, "buy n 25; buy q 25; buy r 25; buy y 25; u")
+    == "The basket is up. Power 6/7."
+  expect say(edit game, "u") == already_up
+  expect say(edit game, "fly H7 4") == "That takes 7 power, and you have 6."
+}
+
+test "after a payment the kingdom can fly on to a drought, and crops grow where it ends the week" {
+  var game = Game.new(1, 3)
+  expect say(edit game, "{weeks(6)}; pay n").replace("\n", " ").contains("Nettlebed 48 crowns")
+  expect say(edit game, "u; fly H5 1").contains("Power 3/8")
+  expect say(edit game, "sell y").replace("\n", " ").contains("584 crowns for 73 bushels")
+
+  page = say(edit game, "next")
+  expect page.contains("week 8 of 20")
+  expect page.contains("Power 7/8") and page.contains("Treasury 2,536 crowns")
+  this_year = table_from(page, "Village").lines()[1..].filter_map(row => row.words().get(2))
+  expect this_year.join("; ") == "-1; -6; -32; 0; +45"
+}
+
+test "two rejected offers end a village's talks for the week, wherever they were made from" {
+  var game = Game.new(1, 3)
+  first = say(edit game, "{weeks(6)}; fly H5 1; sell y 30")
+  expect first.replace("\n", " ").ends_with("Yarrow will walk away.")
+  expect say(edit game, "u; fly H4").contains("Over H4")
+
+  second = say(edit game, "sell y 30")
+  expect second.replace("\n", " ").ends_with("Yarrow won't bargain again this week.")
+  expect say(edit game, "u; fly H5").contains("Over H5 at height 1. Power 0/8")
+  expect game.neighbor(:yarrow).goodwill == 50
+  for line in ["sell y", "buy y 1", "pay y", "give y"] {
+    expect say(edit game, line) == "That village has heard enough offers for one week."
+  }
+}
+
+test "unmoor isn't understood with more words, and waits for spring like any other order" {
+  var game = Game.new(1, 3)
+  expect say(edit game, "unmoor y") == Mistake.unknown.message
+  expect say(edit game, "{weeks(20)}; unmoor") == "The fields are bare. Type next for spring."
+  expect say(edit game, "unmoor y") == Mistake.unknown.message
+}
+
+test "shade that's sold or given keeps the basket down, at no cost, for just that week" {
+  var game = Game.new(1, 3)
+  deals = each("sell y", "give y", "sell y; pay n; buy y 1", "sell y 30; sell y")
+  expect say(edit game, "{weeks(6)}; fly H5 1; {deals}; u") == held_by_shade
+  expect say(edit game, "fly H4; look").contains("Over H5 at height 1. Power 4/8")
+  expect say(edit game, "next; buy y 1; u") == "The basket is up. Power 7/8."
+}
+
+test "a lack of power to haul the basket is told of before a sale of shade" {
+  var game = Game.new(1, 3)
+  _ = say(edit game, "{weeks(6)}; fly H5 1" + "; buy y 1; u".repeat(4))
+  expect say(edit game, "sell y").contains("Yarrow pays you")
+  expect say(edit game, "u") == "That takes 1 power, and you have 0."
+}
