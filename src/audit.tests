@@ -114,13 +114,17 @@ fn Audit.squares_to(self, square: Square) -> Int {
 
 fn Audit.most_power(self) -> Int { 8 - @granary / 100 }
 
+fn Audit.has_sold_shade(self) -> Bool { @standings.any(standing => standing.has_bought) }
+
 fn Audit.fly(edit self, square: Square, height: Int) {
   reply = @say("fly {square.label()} {height}")
   cost = @squares_to(square) + max(2 * (height - @kingdom.height), @kingdom.height - height)
   if square.column is 0 | 12 or square.row is 0 | 8 {
     expect reply.starts_with("The kingdom must stay over the vale")
-  } else if @is_moored {
+  } else if @has_sold_shade() {
     expect reply.ends_with("moored until next week.")
+  } else if @is_moored {
+    expect reply.ends_with("moored. Type unmoor to haul it up.")
   } else if cost > @power {
     expect reply == "That takes {cost} power, and you have {@power}."
   } else {

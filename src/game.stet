@@ -188,6 +188,7 @@ pub fn Game.fly(edit self, target: Position) {
     @flight.position == target and @flight.power == old @flight.power - cost
   }
 
+  if @has_sold_shade() { fail flight.Refusal.shade_sold }
   @flight.fly(target)
 }
 

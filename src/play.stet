@@ -125,7 +125,7 @@ fn end_week(edit game: Game) -> Text {
 fn flight_refusal(refusal: flight.Refusal) -> Text {
   match refusal {
     :short_of_power(needed, held) => "That takes {needed} power, and you have {held}."
-    :moored => "The basket is down, so the kingdom is moored until next week."
+    :moored => "The basket is down, so the kingdom is moored. Type unmoor to haul it up."
     :not_moored => "The basket is already up."
     :shade_sold => "Shade that you've sold or given keeps the kingdom moored until next week."
   }

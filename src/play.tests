@@ -5,7 +5,7 @@ fn say(edit game: Game, lines: Str) -> Text {
   text
 }
 
-test "bargaining moors the kingdom for the rest of the week" {
+test "bargaining moors the kingdom, and the next week finds it free" {
   var game = Game.new(1, 2)
   expect say(edit game, "fly B3 1; next; pay nettlebed").contains("You pay Nettlebed")
   expect say(edit game, "fly C3").contains("moored")
@@ -41,9 +41,10 @@ test "a look from elsewhere shows just what flying there does" {
 test "any offer for shade moors the kingdom, though it can still look elsewhere" {
   var game = Game.new(1, 2)
   while game.sky().weather != :drought { game.end_week() }
-  offer = each("sell n", "sell n 99", "give n")
+  (offer, release) =
+    each(("sell n", "next week"), ("sell n 99", "you unmoor"), ("give n", "next week"))
   expect say(edit game, "fly E2 1; {offer}; {each("fly F2", "fly 2")}").contains("moored")
-  expect say(edit game, "look F2").ends_with("from F2 at height 1. You're moored until next week.")
+  expect say(edit game, "look F2").ends_with("from F2 at height 1. You're moored until {release}.")
   expect say(edit game, "next").contains("Over E2 at height 1.")
 }
 
@@ -329,16 +330,17 @@ test "the market says when no price would feed everyone" {
     .ends_with("\nSome will go hungry even at 16, as things stand.")
 }
 
+const basket_down = "The basket is down, so the kingdom is moored. Type unmoor to haul it up."
 const already_up = "The basket is already up."
 const held_by_shade = "Shade that you've sold or given keeps the kingdom moored until next week."
 
 test "hauling up the basket lets the kingdom fly on, until the next purchase moors it again" {
   var game = Game.new(1, 3)
-  expect say(edit game, "buy y 25; fly G6").contains("moored")
+  expect say(edit game, "buy y 25; fly G6") == basket_down
   expect say(edit game, "unmoor") == "The basket is up. Power 7/8."
   expect say(edit game, "fly G6").contains("Over G6 at height 2. Power 5/8")
   expect say(edit game, "buy t 10").contains("for 160 crowns")
-  expect say(edit game, "fly F6").contains("moored")
+  expect say(edit game, "fly F6") == basket_down
   expect say(edit game, "u") == "The basket is up. Power 4/8."
   expect say(edit game, "buy y 5").ends_with("for 90 crowns.\nGranary 40/400, treasury 1,330.")
 }
@@ -399,7 +401,8 @@ test "shade that's sold or given keeps the basket down, at no cost, for just tha
   var game = Game.new(1, 3)
   deals = each("sell y", "give y", "sell y; pay n; buy y 1", "sell y 30; sell y")
   expect say(edit game, "{weeks(6)}; fly H5 1; {deals}; u") == held_by_shade
-  expect say(edit game, "fly H4; look").contains("Over H5 at height 1. Power 4/8")
+  expect say(edit game, "fly H4") == held_by_shade
+  expect say(edit game, "look").contains("Over H5 at height 1. Power 4/8")
   expect say(edit game, "next; buy y 1; u") == "The basket is up. Power 7/8."
 }
 

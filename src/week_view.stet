@@ -85,7 +85,8 @@ fn status(game: Game, kingdom: Position) -> Text {
   power = game.flight.power
   if kingdom != game.flight.position {
     if game.flight.is_moored {
-      return "Only looking from {place}. You're moored until next week."
+      release = if game.has_sold_shade() { "next week" } else { "you unmoor" }
+      return "Only looking from {place}. You're moored until {release}."
     }
 
     cost = game.flight.cost_to(kingdom)
