@@ -19,6 +19,16 @@ Yarrow's pasture, sells the shade at 10 crowns a bushel and settles with Nettleb
 
     printf '%s\n' n n n n n n 'fly H5 1' 'sell yarrow 10' 'pay nettlebed 14' | tmp/main --seed 1
 
+### Flying on
+An offer or a purchase moors you for the week. `unmoor`, or `u`, hauls up the basket for 1 power, so
+that you can fly again at the usual cost, until your next offer or purchase. You can do it more than
+once a week. No time passes, and the crops grow under the place where you end the week. Villages
+don't mind, and don't forget: two rejected offers end a village's talks for the week, wherever you
+made them from.
+
+Once you've sold or given shade, you can't unmoor that week, since the village is counting on it.
+So settle grievances and buy grain first, and sell shade last.
+
 ### The granary
 Grain starts each year at 16 and usually ends near 23. `buy Y 25` buys 25 bushels of Yarrow's old
 grain ahead of that, for a granary that holds 400. Each costs what Yarrow would charge at harvest,

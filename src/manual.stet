@@ -17,8 +17,9 @@ pub const orders = """
               In both, leave out the price to take the village's own terms.
   give T      Let Thorn have this week's shade for nothing, and earn goodwill.
   buy Y 25    Buy 25 bushels of Yarrow's old grain for the granary.
+  unmoor      Haul up the basket for 1 power, so that you can fly on.
   market      See what old grain costs, and how dear a harvest you can afford.
-  next        Let the week pass. For these eight, the first letter will do.
+  next        Let the week pass. For these nine, the first letter will do.
   survey      See the soil, and each harvest with and without you.
   rules, help, quit
   """
@@ -46,8 +47,12 @@ pub const rules = """
             a field is dying. A grievance is the loss that you haven't paid for.
   BARGAINS  Grain gets dearer all year, so it's cheaper to pay early, unless you
             can make the loss good instead. Friends give more ground. Two
-            rejected offers end a village's talks for the week. Any offer moors
-            you until next week.
+            rejected offers end a village's talks for the week.
+  MOORING   Any offer or purchase moors you until next week, or until you type
+            unmoor. Hauling up the basket takes 1 power and no time, and you can
+            then fly on at the usual cost. Villages don't mind, and don't forget
+            the offers that they've rejected. But once you've sold or given
+            shade, you can't unmoor: it stays where it is until the week ends.
   GOODWILL  Spoiled crops, unpaid grievances and rejected offers lower it. Deals
             and gifts raise it. At 0, a village leaves the basket: it won't
             bargain or sell you grain until spring, but its claim still stands.

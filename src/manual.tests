@@ -1,7 +1,7 @@
 // The rules page spells its numbers out, so these fail if one changes and the page doesn't.
 import ./calendar { last_week }
 import ./crops { Plot, Stage, field_bushels, wheat_stage }
-import ./flight { bushels_per_power, climb_cost, power_limit, weekly_power }
+import ./flight { bushels_per_power, climb_cost, power_limit, unmoor_cost, weekly_power }
 import ./game { fewest_households, first_households }
 import ./granary
 import ./harvest { bushels_per_household, rent_per_household }
@@ -22,6 +22,8 @@ fn first_week(stage: Stage) -> Int {
 
 test "the rules give the game's numbers for power and the harvest" {
   expect says("climbing takes {climb_cost}.")
+  expect says("Hauling up the basket takes {unmoor_cost} power")
+  expect orders.contains("unmoor      Haul up the basket for {unmoor_cost} power")
   expect says("{weekly_power(1)} a week at height 1, down to {weekly_power(4)} a week at height 4.")
   expect says("store {power_limit(0)}, less 1 for each full {bushels_per_power} bushels")
   expect says("After week {last_week}, each household pays {rent_per_household} crowns.")
