@@ -134,6 +134,21 @@ fn Audit.fly(edit self, square: Square, height: Int) {
   }
 }
 
+fn Audit.unmoor(edit self) {
+  reply = @say("unmoor")
+  if not @is_moored {
+    expect reply == "The basket is already up."
+  } else if @power == 0 {
+    expect reply == "That takes 1 power, and you have 0."
+  } else if @has_sold_shade() {
+    expect reply.ends_with("moored until next week.")
+  } else {
+    @power -= 1
+    @is_moored = false
+    expect reply == "The basket is up. Power {@power}/{@most_power()}."
+  }
+}
+
 fn Audit.check_status(self, page: Str) {
   [.., place, purse] = page.lines()[..] else panic("no status")
   height = @kingdom.height
@@ -490,11 +505,32 @@ fn Audit.check_verdict(self, page: Str) {
 
 // The player steers at random one week in `blunder_odds`. One who `gives_way` follows the haggling
 // by taking a village's terms or making a gift, and then tries to fly off. One who `buys_ahead`
-// tries for some grain each week, and now and then for a great deal.
-fn audit_reign(seed: Int, blunder_odds: Int, gives_way: Bool, buys_ahead: Bool = false) {
+// tries for some grain each week, and now and then for a great deal. One who `flies_on` begins each
+// week by dealing with one village, and tries to unmoor and fly after each offer or purchase.
+fn audit_reign(
+  seed: Int,
+  blunder_odds: Int,
+  gives_way: Bool,
+  buys_ahead: Bool = false,
+  flies_on: Bool = false,
+) {
   var audit = Audit { game: Game.new(seed, 3), seed }, rng = random.new(seed)
   while not audit.game.is_over() {
     if audit.weeks_passed == 20 { audit.begin_year() }
+
+    if flies_on {
+      village = rng.sample(Village.all, 1)[0]
+      for _ in 0..rng.below(4) {
+        match rng.below(3) {
+          0 => audit.sell(village, rng.between(8, 30))
+          1 => audit.pay(village, rng.between(1, 25))
+          else => audit.buy(village, rng.between(1, 40))
+        }
+
+        audit.unmoor()
+        audit.fly(audit.kingdom.center, rng.between(1, 2))
+      }
+    }
 
     if rng.below(blunder_odds) == 0 {
       audit.fly(rng.sample(all_squares(), 1)[0], rng.between(1, 4))
@@ -535,4 +571,9 @@ test "the auditor agrees with a reign of blunders, whatever the seed" (seed: Int
 test "the auditor agrees with a reign that buys grain ahead" {
   set_time_limit(120s)
   audit_reign(each(0..4), each(1, 3, 20), each(false, true), buys_ahead: true)
+}
+
+test "the auditor agrees with a reign that hauls up the basket and flies on" {
+  set_time_limit(120s)
+  audit_reign(each(0..4), each(3, 20), each(false, true), flies_on: true)
 }

@@ -24,3 +24,9 @@ grep -q 'room for 400 bushels' huge
 { yes 'buy y 1' | head -n 20000; yes market | head -n 20000; echo look; } |
   "$PROGRAM" --seed 1 | tail -n 30 > bought
 grep -q 'Treasury 0 crowns. Grain is 16 a bushel. Granary 98/400.' bought
+
+# However often the basket is hauled up, it stops when the power runs out, and no time passes.
+{ yes "$(printf 'buy y 1\nunmoor')" | head -n 40000; echo look; } | "$PROGRAM" --seed 1 > hauled
+test "$(grep -c '^The basket is up' hauled)" = 8
+test "$(grep -c '^== Year' hauled)" = 1
+tail -n 30 hauled | grep -q 'Over E7 at height 2. Power 0/8'
