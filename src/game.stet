@@ -195,6 +195,19 @@ pub fn Game.fly(edit self, target: Position) {
 pub fn Game.unmoor(edit self) {
   proved require @accounts is none
 
+  // The basket comes up whenever there's power to haul it, unless a village has this week's shade.
+  claim succeeds
+    == (old @flight.is_moored
+      and old @flight.power >= 1
+      and every neighbor in old @neighbors { not neighbor.has_bought_this_week })
+  claim if succeeds {
+    not @flight.is_moored and @flight.power == old @flight.power - 1
+  }
+
+  // No crown or bushel moves, no time passes, and no village minds or forgets anything.
+  claim identical(self, Game { ..old self, flight: @flight })
+  claim every village: Village { @stance(village) == (old self).stance(village) }
+
   @flight.unmoor(@has_sold_shade())
 }
 

@@ -63,6 +63,9 @@ fn obey(edit game: Game, order: Command) -> Reply {
   claim before Game.buy(_, village, count) { order == :buy(village, count) }
   claim Game.buy.calls.size == if is_summer and order is :buy(_, _) { 1 } else { 0 }
 
+  // The basket is hauled up once, and only when the player says so.
+  claim Game.unmoor.calls.size == if is_summer and order is :unmoor { 1 } else { 0 }
+
   // Only `next` lets time pass, and then just one week or one winter.
   claim Game.end_week.calls.size == if is_summer and order is :next { 1 } else { 0 }
   claim Game.begin_year.calls.size == if not is_summer and order is :next { 1 } else { 0 }
