@@ -111,6 +111,14 @@ pub type Game {
       }
   }
 
+  // No village rejects a third offer in a week, wherever the kingdom goes and however it's moored.
+  claim every neighbor in @neighbors { 0 <= neighbor.refusals_this_week <= 2 }
+  claim every method except [end_week, pay, sell] {
+    every at, before in old @neighbors {
+      @neighbors[at].refusals_this_week == before.refusals_this_week
+    }
+  }
+
   // A village forgets none of the old grain that it has sold until spring.
   claim every method except [begin_year, buy] {
     every at, before in old @neighbors { @neighbors[at].sold_ahead == before.sold_ahead }
@@ -188,6 +196,9 @@ pub fn Game.fly(edit self, target: Position) {
     @flight.position == target and @flight.power == old @flight.power - cost
   }
 
+  // Flying elsewhere draws no new secret limits.
+  claim every village: Village { @stance(village) == (old self).stance(village) }
+
   if @has_sold_shade() { fail flight.Refusal.shade_sold }
   @flight.fly(target)
 }
@@ -209,6 +220,19 @@ pub fn Game.unmoor(edit self) {
   claim every village: Village { @stance(village) == (old self).stance(village) }
 
   @flight.unmoor(@has_sold_shade())
+}
+
+// The village counts the offer if it rejected it, and no other count changes.
+spec fn counts_rejection(
+  before: [Neighbor],
+  after: [Neighbor],
+  village: Village,
+  was_rejected: Bool,
+) -> Bool {
+  before.size == after.size and every at, neighbor in before {
+    after[at].refusals_this_week - neighbor.refusals_this_week
+      == if was_rejected and at == Int(village) { 1 } else { 0 }
+  }
 }
 
 pub fn Game.pay(edit self, village: Village, offer: Price?) -> Outcome {
@@ -234,6 +258,7 @@ pub fn Game.pay(edit self, village: Village, offer: Price?) -> Outcome {
   claim @summer.paid_early - old @summer.paid_early
     == if succeeds and result is :struck(deal) { deal.bushels * deal.price } else { 0 }
 
+  claim counts_rejection(old @neighbors, @neighbors, village, succeeds and result is :rejected(_))
   claim if not will_talk(before, old @flight.position) { fails }
   claim if succeeds { @flight.is_moored }
 
@@ -276,6 +301,7 @@ pub fn Game.sell(edit self, village: Village, demand: Crowns?) -> Outcome {
   claim @summer.shade_sold - old @summer.shade_sold
     == if succeeds and result is :struck(deal) { deal.bushels * deal.price } else { 0 }
 
+  claim counts_rejection(old @neighbors, @neighbors, village, succeeds and result is :rejected(_))
   claim if not will_talk(before, old @flight.position) or before.has_bought_this_week { fails }
   claim if succeeds { @flight.is_moored }
 
