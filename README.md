@@ -67,7 +67,10 @@ don't rule out a crash.
 - A village that's in reach and still talking accepts its own terms, if there's something to
   bargain over and you can afford a bushel. It never takes more than it asked.
 - A village buys shade at most once a week, and pays for just the bushels that you save it that
-  week. The kingdom then can't move until the week ends.
+  week. After a sale or a gift, the kingdom can't unmoor or move until the week ends.
+- A village counts every offer that it rejects, and forgets none until the week ends, however you
+  unmoor and fly. After two it strikes no bargain and sells no old grain. Neither unmooring nor
+  flying changes its secret limits.
 - You get no credit or blame for the weather. "This week" is within a bushel of what your being
   there does to the crops, apart from soil that you've left damper or drier. That can add or take at
   most a tenth of a bushel for each point of moisture. The exact amount is only tested.
@@ -105,6 +108,9 @@ don't rule out a crash.
 **Flying and time**
 - A flight takes its cost in power, and before harvest is refused only if you lack that or are
   moored. No move is free, but its exact cost is only tested.
+- Hauling up the basket takes exactly 1 power and unmoors you. It changes nothing else, so no crown
+  or bushel moves and no time passes. Before harvest it's refused only if you aren't moored, have no
+  power, or have sold or given shade that week. Which reason a refusal gives is only tested.
 - Looking changes nothing, and nor does an order that can't be obeyed.
 - Each week grows every farm once, under the sky that was shown. The year's gain or loss moves by
   just what was foretold, as long as every field has 17 bushels left in both harvests.
