@@ -42,21 +42,21 @@ toward the bread, and only the rest is bought. Bushels too few to keep another h
 for next year.
 
 ## What's proved
-The proofs begin once a line has been read as an order, and stop before anything is printed. They
-don't rule out a crash.
+The proofs cover the rules below. Reading your orders, printing the replies and choosing which
+reason a refusal gives are only tested, and no proof rules out a crash.
 
 **Shade and rain**
 - A square's shade is the share of it that can't see the sun past the kingdom, in the morning, at
   noon and in the afternoon. The shadow has the same shape wherever you fly at one height, and none
   of it falls to your south. Where the sun stands in each week is only tested.
 - A field in the nine squares beneath the kingdom gets no rain, and every other field gets it all.
-- In a fair week, shade spoils ripening wheat that isn't thirsty. In a drought it saves some of a
-  pasture, unless that's lost either way. How much is only tested.
+- In a fair week, shade spoils ripening wheat that has enough moisture for the week. In a drought it
+  saves some of a pasture, unless that's lost either way. How much is only tested.
 
 **Claims**
 - A village's claim is its harvest without the kingdom less its real one, or nothing if it gained.
   Both grow from the same sowing under the same weather, and a farm that you never cover loses
-  nothing by you. A farm has only its village's fields. That it has all of them is only tested.
+  nothing by you. That each village farms just its own fields on the map is only tested.
 - No lost bushel is paid for twice, in a reign of any length. No payment, added to all the earlier
   ones, is for more bushels than the village had lost by then. No payment or claim is forgotten
   between summer, harvest and the next spring. A loss may still be made good after you've paid.
@@ -66,14 +66,18 @@ don't rule out a crash.
 **Bargains**
 - A village that's in reach and still talking accepts its own terms, if there's something to
   bargain over and you can afford a bushel. It never takes more than it asked.
-- A village buys shade at most once a week, and pays for just the bushels that you save it that
-  week. After a sale or a gift, the kingdom can't unmoor or move until the week ends.
+- A village buys shade at most once a week, and pays for just the bushels under "This week". After a
+  sale or a gift, the kingdom can't unmoor or move until the week ends.
 - A village counts every offer that it rejects, and forgets none until the week ends, however you
-  unmoor and fly. After two it strikes no bargain and sells no old grain. Neither unmooring nor
-  flying changes its secret limits.
-- You get no credit or blame for the weather. "This week" is within a bushel of what your being
-  there does to the crops, apart from soil that you've left damper or drier. That can add or take at
-  most a tenth of a bushel for each point of moisture. The exact amount is only tested.
+  unmoor and fly. After two it strikes no bargain and sells no old grain.
+- Neither unmooring nor flying changes a village's secret limits, which are how far it will haggle.
+  That your offers are judged by those limits is only tested.
+- "This week" is what you do to the crops, and not what the weather does, to within a bushel. It
+  also counts soil that you left damper or drier in earlier weeks, which can outweigh your shade.
+  Only a loose bound on that part is proved, and its exact amount is only tested.
+- When the week passes, "This year" moves by just "This week", unless one of the village's fields is
+  dying (it has under 17 bushels left, or would have without you). Then the weather alone can raise
+  a grievance by dozens of bushels, even in a week when you save some.
 - A village that has left the basket strikes no bargain and sells no grain, and doesn't come back
   before spring. It does come back then if it has been paid in full.
 
@@ -83,7 +87,7 @@ don't rule out a crash.
   and grain, is what you have left. A bargain is entered at the price really paid, and an offer that
   isn't taken adds nothing.
 - The first year's accounts open with 2,000 crowns, and each later year's with just what the last
-  year's left. That each figure is printed in its own row is only tested.
+  year's left.
 - At harvest, a village sells at most half its wheat, at a price that goes by the market and its
   goodwill. You buy no more than your households need beyond the granary. Nobody goes hungry while
   there's grain for sale that you could afford.
@@ -94,26 +98,27 @@ don't rule out a crash.
 - No bread appears or vanishes. The granary always holds all that you've bought in the reign less
   all that's been eaten, and never more than 400. Each household that stays eats 4 bushels, and none
   leaves while there's enough aboard to keep it.
-- A village that's in reach and still talking sells any count that fits and that you can afford, at
-  the price above, and nothing else is sold. Which reason a refusal gives is only tested.
+- You can buy old grain just when the village is in reach and still talking, the grain fits and you
+  can afford it. It costs what "Playing" says above.
 - A purchase moors you, and changes no crop, claim, goodwill or market price.
 - Two purchases in a row from one village cost just what one of their total does, and are allowed
   just when it is. So however you split a purchase, it costs the same.
 - You never hold more power than 8, less 1 for each full 100 bushels, and a purchase takes only
   what's above that. How much comes back each week is only tested.
 - At the figure in `market`, a harvest today would feed everyone, and at one crown more it wouldn't.
-  With no figure, it wouldn't at 16. If one price feeds everyone then so does any lower one, so no
-  higher figure would do. The rest of that page is only tested.
+  Any lower price feeds everyone, and no higher one does. With no figure, some would go hungry even
+  at 16. "Today" is before this week's weather and shade, so even in week 20 households can go
+  hungry at the price shown.
 
 **Flying and time**
 - A flight takes its cost in power, and before harvest is refused only if you lack that or are
-  moored. No move is free, but its exact cost is only tested.
+  moored. No move is free. Its exact cost is only tested, and so is that `fly` always tries the one
+  flight that you asked for.
 - Hauling up the basket takes exactly 1 power and unmoors you. It changes nothing else, so no crown
   or bushel moves and no time passes. Before harvest it's refused only if you aren't moored, have no
-  power, or have sold or given shade that week. Which reason a refusal gives is only tested.
+  power, or have sold or given shade that week.
 - Looking changes nothing, and nor does an order that can't be obeyed.
-- Each week grows every farm once, under the sky that was shown. The year's gain or loss moves by
-  just what was foretold, as long as every field has 17 bushels left in both harvests.
+- Each week grows every farm once, with that week's weather and the kingdom where you left it.
 - Each year's weather is drawn from the seed and that year, whatever you do. Each spring finds the
   kingdom where it wintered, with full power.
 
