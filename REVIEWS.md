@@ -44,3 +44,48 @@ breaks something that README.md called proved:
 
 README.md also called it proved that "You get no credit or blame for the weather", which a player
 would take to rule out item 1.
+
+## 2027-01-08, again, at 95c2075
+**No bug found.** This review looked where the one above didn't.
+
+### Tried
+- 304 reigns through the built game, 1,839 years in all, four of them of 200 years. A separate model
+  worked out the sun, and agreed with every week's soil map and survey, and with each harvest's
+  claims, carried credit and crowns left. It copies the game's crop numbers, and takes the weather
+  and the prices from what's printed. Nothing panicked.
+- The endings: all six titles, and the fall, which came with 149 households and not with 150.
+- The first three years' weather of all million seeds that the game can draw, in a scratch copy.
+  Two of the harsh ones were then played in the built game.
+- A live terminal: Ctrl-D in mid-line, arrow keys, backspace, an interrupt, and stopping and
+  resuming. Also input that doesn't block, lines of 100 MB, 60,000 orders in one week, and nearly
+  right orders, such as `fly F10`, `buy 25 y` and `give y 5`.
+
+### For the owner to decide
+None breaks a rule that must hold, but each could hurt a player or a village. The worst is first.
+
+1. **A rich kingdom can starve because there's no grain for sale.** `--seed 519622`: `fly E8 1`,
+   20 `next`. All five villages use the basket, but offer only 331 of the 1,000 bushels needed, and
+   the kingdom falls with 5,040 crowns left. A ruler who steered well, sold shade and paid every
+   claim fell too, with 15,748. Buying 360 bushels ahead saved that reign, but 66 households left.
+   About 6 seeds in 1,000 have a year, of the three, in which the weather alone leaves under 1,000
+   for sale. README.md and NOTES.md say that a village sells at most half its wheat, but `rules`
+   doesn't, and `market` speaks only of the price. Should the game say how much will be for sale?
+   Should the weather be this harsh, when src/weather.stet says that "no seed starves the kingdom
+   by itself"?
+2. **The warning before a last offer can understate what's at stake.** `--seed 1`: `fly H2 1`,
+   9 `next`, `pay q 1`. The reply is "One more such offer, and Quarle will walk away", which
+   elsewhere means for the week. It doesn't show that Quarle's goodwill is now 1. A second `pay q 1`
+   makes Quarle leave the basket, with all of this year's grain. Should the warning say so?
+3. **A village can leave the basket in the week when you make good its whole loss.** `--seed 7`:
+   `fly L8 1`, 18 `next`. Thorn shows "This week" +48, a grievance of 31 and goodwill 1. After
+   `next` it's 23 bushels up and owed nothing, but it has left over the old grievance. Should a
+   grievance that the week makes good still cost goodwill?
+4. **A village that buys shade can pay for its own compensation,** as NOTES.md allows. `--seed 14`:
+   `fly B8 3`, 15 `next`, `sell r`, `next`. Rushby is owed 71 bushels, or 1,420 crowns. It pays
+   1,030 crowns for 103 saved bushels, and 71 of those then cancel its grievance. Should it pay only
+   for the other 32?
+5. **A small gift earns no goodwill,** though `help` says that `give` does. `--seed 1`: 6 `next`,
+   `fly H5 1`, `give n`. You give up 16 crowns and can't unmoor, and Nettlebed's goodwill stays at
+   60. Small payments earn none either, so paying promptly can be worse than paying late. With the
+   same seed, `pay r` after each of six `next` leaves Rushby at 56, and one `pay r` after all six
+   leaves it at 57, for the same 480 crowns. Should small deals add up?
