@@ -1,3 +1,5 @@
+import ./vale { Village }
+
 // Types each line, and returns the reply to the last.
 fn say(edit game: Game, lines: Str) -> Text {
   var text = ""
@@ -411,4 +413,42 @@ test "a lack of power to haul the basket is told of before a sale of shade" {
   _ = say(edit game, "{weeks(6)}; fly H5 1" + "; buy y 1; u".repeat(4))
   expect say(edit game, "sell y").contains("Yarrow pays you")
   expect say(edit game, "u") == "That takes 1 power, and you have 0."
+}
+
+// Replies are wrapped to fit the page, so this puts one back on a single line.
+fn hear(edit game: Game, lines: Str) -> Text { say(edit game, lines).replace("\n", " ") }
+
+fn grievance_and_goodwill(game: Game, village: Village) -> (Int, Int) {
+  (game.neighbor(village).grievance(), game.neighbor(village).goodwill)
+}
+
+test "a village stays in the basket when the week makes good its whole loss" {
+  var game = Game.new(7, 3)
+  expect say(edit game, "fly L8 1; {weeks(18)}").contains("Thorn            +48        -31")
+  expect not say(edit game, "next").contains("Thorn has left")
+  expect game.neighbor(:thorn).grievance() == 0
+}
+
+test "a week that makes good a village's loss leaves it even its last point of goodwill" {
+  var game = Game.new(7, 3)
+  _ = say(edit game, "fly L8 1; {weeks(18)}")
+  expect grievance_and_goodwill(game, :thorn) == (31, 7)
+  expect hear(edit game, "pay t 1").ends_with("One more such offer, and Thorn will walk away.")
+  expect game.neighbor(:thorn).goodwill == 4
+  expect hear(edit game, "pay t 1").ends_with("Thorn won't bargain again this week.")
+  expect game.neighbor(:thorn).goodwill == 1
+
+  expect not say(edit game, "next").contains("Thorn has left")
+  expect grievance_and_goodwill(game, :thorn) == (0, 1)
+}
+
+test "a week's goodwill goes by the smaller of the grievance before it and after it" {
+  var game = Game.new(1, 3)
+  _ = say(edit game, "{weeks(6)}; fly H5 1")
+  expect grievance_and_goodwill(game, :yarrow) == (28, 56)
+  expect grievance_and_goodwill(game, :rushby) == (30, 55)
+
+  _ = say(edit game, "next")
+  expect grievance_and_goodwill(game, :yarrow) == (0, 56)
+  expect grievance_and_goodwill(game, :rushby) == (32, 54)
 }
