@@ -202,6 +202,19 @@ fn Audit.gain_this_week(self, village: Village) -> Int {
   fields.sum(field => field.real.tenths) / 10 - without_kingdom.floor_div(10) - @gain(village)
 }
 
+// The books, with the crops and the standings as this week will leave them.
+fn Audit.at_weeks_end(self) -> Audit {
+  var after = copy self
+  for at, village in Village.all {
+    grow(edit after.farms[at], @this_week())
+    grievance = max(min(@unpaid(village), after.unpaid(village)), 0)
+    after.standings[at] = Standing { goodwill: @standings[at].goodwill }
+    after.standings[at].sway(min(@gain_this_week(village), 0) / 6 - grievance / 20)
+  }
+
+  after
+}
+
 fn Audit.silence(self, village: Village) -> Silence? {
   standing = @standings[Int(village)]
   if standing.goodwill == 0 { return :left_basket }
@@ -371,6 +384,7 @@ fn Audit.end_week(edit self) {
   expect preview.contains("This week  This year  Grievance  Goodwill  In the basket\n")
   @check_status(preview)
   page = @say("next")
+  after = @at_weeks_end()
   for at, village in Village.all {
     gain = @gain_this_week(village)
     grievance = max(@unpaid(village), 0)
@@ -378,17 +392,15 @@ fn Audit.end_week(edit self) {
     expect row(preview, village.title)[..4] == [gain, @gain(village), grievance, goodwill]
     expect line_of(preview, village.title).ends_with("  {@basket(village)}")
 
-    @standings[at].sway(min(gain, 0) / 6 - grievance / 20)
-    has_just_left = goodwill > 0 and @standings[at].goodwill == 0
+    has_just_left = goodwill > 0 and after.standings[at].goodwill == 0
     expect page.contains("{village.title} has left the basket.") == has_just_left
   }
 
-  sky = @this_week()
-  for edit fields in @farms { grow(edit fields, sky) }
+  @farms = after.farms
+  @standings = after.standings
   @weeks_passed += 1
   @power = min(@power + 5 - @kingdom.height, @most_power())
   @is_moored = false
-  for edit standing in @standings { standing = Standing { goodwill: standing.goodwill } }
   if @weeks_passed == 20 { @check_accounts(page) } else { @check_opening(page) }
 }
 

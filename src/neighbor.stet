@@ -127,10 +127,14 @@ pub fn Neighbor.pass_week(edit self, sky: Sky) {
   // Talks begin afresh, but not with a village that has left the basket.
   claim @refusals_this_week == 0 and not @has_bought_this_week and @goodwill <= old @goodwill
 
-  // A village takes no offense at a week that spoils nothing, if it's owed nothing.
-  claim if (old self).gain_under(sky) >= -1 and (old self).owed() == 0 {
+  // A village takes no offense at a week that spoils nothing, if it's owed nothing before or after.
+  claim if (old self).gain_under(sky) >= -1 and ((old self).owed() == 0 or @owed() == 0) {
     @goodwill == old @goodwill
   }
+
+  // It minds what the week spoils, and what it was owed both before the week and after it.
+  spec for_spoiling = max(-(old self).gain_under(sky), 0) / 6
+  claim @goodwill == max(old @goodwill - for_spoiling - min((old self).owed(), @owed()) / 20, 0)
 
   spoiled = max(-@gain_under(sky), 0)
   @sway(-(spoiled / spoiled_bushels_per_point + @grievance() / unpaid_bushels_per_point))
