@@ -30,6 +30,7 @@
 14. Hauling up the basket takes exactly 1 power, and moves no crown or bushel.
 15. Hauling up the basket never wins me a fresh hearing. Two rejected offers end a village's talks
     for the week, wherever I made them from.
+16. A week that spoils nothing and leaves a village owed nothing costs me none of its goodwill.
 
 ## Other rules that a player would notice
 The game's own `rules` page (src/manual.stet) gives the numbers, and has to change when they do.
@@ -46,6 +47,9 @@ The game's own `rules` page (src/manual.stet) gives the numbers, and has to chan
   sold or given shade, they say that I'm moored until next week.
 - Each village has a secret limit, from its character, its goodwill and the week's mood. It always
   accepts its own terms, and takes no more than it asked even if it's offered more.
+- A week costs 1 goodwill for every full 6 bushels that it spoils, and 1 for every full 20 of the
+  smaller of the grievance just before it passes and just after. Week 20 passes before the harvest
+  pays any claim, so a grievance that only the harvest settles still counts.
 - A village leaves the basket when it runs out of goodwill. It keeps its claim, which still falls
   due at harvest.
 - A village has one harvest, its wheat and hay together, so saved hay offsets spoiled wheat. One

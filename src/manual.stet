@@ -54,8 +54,10 @@ pub const rules = """
             the offers that they've rejected. But once you've sold or given
             shade, you can't unmoor: it stays where it is until the week ends.
   GOODWILL  Spoiled crops, unpaid grievances and rejected offers lower it. Deals
-            and gifts raise it. At 0, a village leaves the basket: it won't
-            bargain or sell you grain until spring, but its claim still stands.
+            and gifts raise it. Each week counts the smaller of the grievance
+            before it and after it, so a loss that you make good costs nothing
+            more. At 0, a village leaves the basket: it won't bargain or sell
+            you grain until spring, but its claim still stands.
   GRANARY   It holds 400 bushels. Grain starts the year at 16 and usually ends
             near 23, so it can pay to buy ahead. A bushel costs what its village
             would charge at harvest, at today's market price and goodwill, plus

@@ -137,8 +137,10 @@ pub fn Neighbor.pass_week(edit self, sky: Sky) {
   claim @goodwill == max(old @goodwill - for_spoiling - min((old self).owed(), @owed()) / 20, 0)
 
   spoiled = max(-@gain_under(sky), 0)
-  @sway(-(spoiled / spoiled_bushels_per_point + @grievance() / unpaid_bushels_per_point))
+  owed_before = @grievance()
   @farm = @farm.grown(sky.week, sky.weather, sky.kingdom)
+  unpaid = min(owed_before, @grievance())
+  @sway(-(spoiled / spoiled_bushels_per_point + unpaid / unpaid_bushels_per_point))
   @refusals_this_week = 0
   @has_bought_this_week = false
 }
