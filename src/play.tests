@@ -452,3 +452,26 @@ test "a week's goodwill goes by the smaller of the grievance before it and after
   expect grievance_and_goodwill(game, :yarrow) == (0, 56)
   expect grievance_and_goodwill(game, :rushby) == (32, 54)
 }
+
+test "the market's figure counts the last week's weather and shade" {
+  var game = Game.new(47, 3)
+  expect say(edit game, "fly H6 1; {weeks(19)}; market").ends_with(figure(19))
+
+  page = say(edit game, "next")
+  expect page.contains("at the market price of 21") and page.contains("watch 16 households")
+}
+
+test "the market's figure is for the place where the kingdom is now" {
+  var game = Game.new(47, 3)
+  expect say(edit game, "fly H6 1; {weeks(19)}; fly L2 1; market").ends_with(figure(20))
+
+  page = say(edit game, "next")
+  expect page.contains("at the market price of 21") and page.contains("watch 8 households")
+}
+
+test "the market's figure counts this week in spring too, while old grain sells at today's prices" {
+  var game = Game.new(1, 3)
+  expect say(edit game, "market").ends_with(figure(21))
+  expect say(edit game, "buy y 25").contains("for 420 crowns")
+  expect say(edit game, "market").ends_with(figure(21))
+}
