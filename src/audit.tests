@@ -338,7 +338,8 @@ fn Audit.would_feed_all(self, market_price: Int) -> Bool {
   for_sale.size >= needed and for_sale.sorted()[..needed].sum() <= purse
 }
 
-fn Audit.check_market(edit self) {
+// Returns the page.
+fn Audit.check_market(edit self) -> Text {
   page = @say("market")
   for at, village in Village.all {
     sold = @bought_ahead[at]
@@ -350,8 +351,9 @@ fn Audit.check_market(edit self) {
     }
   }
 
+  after = @at_weeks_end()
   var too_dear = 16
-  while @would_feed_all(too_dear) { too_dear += 1 }
+  while after.would_feed_all(too_dear) { too_dear += 1 }
   expect page.ends_with(
     if too_dear == 16 {
       "Some will go hungry even at 16, as things stand."
@@ -359,6 +361,15 @@ fn Audit.check_market(edit self) {
       "Everyone eats if grain is at most {too_dear - 1} at harvest, as things stand."
     }
   )
+  page
+}
+
+// The market's page in week 20 is held against the accounts that came straight after it.
+fn check_promise(market_page: Str, accounts: Str) {
+  price = numbers(accounts.cut_text("at the market price of").1 else "")[0]
+  figure = market_page.cut_text("at most").1.map(rest => numbers(rest)[0])
+  expect accounts.contains("every household has its bread")
+    == (figure is some(most) and price <= most)
 }
 
 fn Audit.check_receipt(edit self, reply: Str, village: Village, figures: [Int]) {
@@ -379,7 +390,7 @@ fn Audit.check_rejection(edit self, reply: Str, village: Village) {
 
 fn Audit.end_week(edit self) {
   @check_survey()
-  @check_market()
+  market_page = @check_market()
   preview = @say("look")
   expect preview.contains("This week  This year  Grievance  Goodwill  In the basket\n")
   @check_status(preview)
@@ -401,7 +412,12 @@ fn Audit.end_week(edit self) {
   @weeks_passed += 1
   @power = min(@power + 5 - @kingdom.height, @most_power())
   @is_moored = false
-  if @weeks_passed == 20 { @check_accounts(page) } else { @check_opening(page) }
+  if @weeks_passed == 20 {
+    check_promise(market_page, page)
+    @check_accounts(page)
+  } else {
+    @check_opening(page)
+  }
 }
 
 fn Audit.begin_year(edit self) {

@@ -406,6 +406,12 @@ pub fn Game.end_week(edit self) {
   // No household leaves while there's bread aboard that would keep it.
   claim @households == old @households or (@households < old @households and @stock < 4)
 
+  // At harvest, everyone eats just when the market had a figure and the price is no higher.
+  claim if @accounts is some(accounts) and not (old self).is_deserted() {
+    (@households == old @households)
+      == ((old self).highest_price() is some(figure) and accounts.grain_price <= figure)
+  }
+
   // Claims are paid at the market price, and one is left unpaid only if the crowns ran out on it.
   claim if @accounts is some(accounts) {
     accounts.grain_price == market_price(@neighbors)
