@@ -25,8 +25,9 @@
 11. No bread appears or vanishes. The granary always holds all that I've bought in the reign less
     all that's been eaten, and never more than 400.
 12. Splitting a purchase into several, one straight after another, never changes what it costs.
-13. The figure in `market` is true. At that price a harvest today would feed everyone, and at one
-    crown more it wouldn't.
+13. The figure in `market` is true of a harvest held when this week ends. If I type `next` straight
+    after it in week 20, everyone eats exactly when there was a figure and the market price is no
+    higher.
 14. Hauling up the basket takes exactly 1 power, and moves no crown or bushel.
 15. Hauling up the basket never wins me a fresh hearing. Two rejected offers end a village's talks
     for the week, wherever I made them from.
@@ -75,8 +76,9 @@ The game's own `rules` page (src/manual.stet) gives the numbers, and has to chan
   that's no village's, a village that won't talk, too little room, too few crowns. A whole number is
   a good count however long it is.
 - An order that can't be read, such as `buy y 0` or `pay y 0`, is told so even in winter.
-- The "harvest today" in `market` takes the crops and goodwill as they stand, before this week's
-  weather and shade. It collects the rents and pays the claims, with the goodwill that they win.
+- The harvest in `market` collects the rents and pays the claims, with the goodwill that they win.
+  A village that this week will drive from the basket sells nothing at it, though it still sells old
+  grain today.
 - At harvest the granary is eaten first, and only the rest is bought. It's never taken for claims,
   and stays mine if its seller leaves the basket.
 - At harvest the cheapest grain is bought first, and villages with the same price are bought from in

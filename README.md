@@ -36,10 +36,13 @@ at today's market price and goodwill, plus 1 for every full 10 that it has sold 
 There's no haggling, it's all or nothing, and a purchase moors you. Each full 100 bushels aboard
 lowers the power that you can store by 1.
 
-`market` lists what each village has sold you and asks next, and the highest market price at which a
-harvest today would feed everyone. At harvest, rents and claims come first. The granary then counts
-toward the bread, and only the rest is bought. Bushels too few to keep another household stay aboard
-for next year.
+At harvest, rents and claims come first. The granary then counts toward the bread, and only the rest
+is bought. Bushels too few to keep another household stay aboard for next year.
+
+### The market
+`market` lists what each village has sold you and asks next, at today's prices. It then looks at a
+harvest held when this week ends, with the kingdom where it is now, so it counts this week's
+weather, shade and lost goodwill. It gives the highest market price at which everyone would eat.
 
 ## What's proved
 The proofs cover the rules below. Reading your orders, printing the replies and choosing which
@@ -105,10 +108,13 @@ reason a refusal gives are only tested, and no proof rules out a crash.
   just when it is. So however you split a purchase, it costs the same.
 - You never hold more power than 8, less 1 for each full 100 bushels, and a purchase takes only
   what's above that. How much comes back each week is only tested.
-- At the figure in `market`, a harvest today would feed everyone, and at one crown more it wouldn't.
-  Any lower price feeds everyone, and no higher one does. With no figure, some would go hungry even
-  at 16. "Today" is before this week's weather and shade, so even in week 20 households can go
-  hungry at the price shown.
+
+**The market**
+- At the figure in `market`, a harvest at the end of this week would feed everyone, and at one crown
+  more it wouldn't. Any lower price feeds everyone, and no higher one does. With no figure, some
+  would go hungry even at 16.
+- If `next` follows `market` in week 20, everyone eats exactly when there was a figure and the market
+  price is no higher.
 
 **Flying and time**
 - A flight takes its cost in power, and before harvest is refused only if you lack that or are

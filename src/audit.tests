@@ -322,7 +322,7 @@ fn Audit.buy(edit self, village: Village, count: Int) {
   }
 }
 
-// A harvest today, with every bushel that's for sale laid out in order of price.
+// A harvest as the books stand, with every bushel that's for sale laid out in order of price.
 fn Audit.would_feed_all(self, market_price: Int) -> Bool {
   var purse = @treasury + @households * 80, for_sale = List<Int>()
   for at, village in Village.all {

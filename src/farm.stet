@@ -77,6 +77,8 @@ pub fn Farm.wheat(self) -> Int {
 
 // The wheat that has been lost to any cause, including the weather.
 pub fn Farm.wheat_shortage(self) -> Int {
+  claim result >= 0
+
   @fields.count(field => field.real.crop == :wheat) * field_bushels - @wheat()
 }
 

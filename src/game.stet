@@ -156,7 +156,7 @@ spec fn market_price(neighbors: [Neighbor]) -> Int {
 }
 
 pub fn Game.grain_price(self) -> Price {
-  claim result == market_price(@neighbors)
+  claim result == market_price(@neighbors) and result >= 16
 
   market.grain_price(@neighbors.sum(neighbor => neighbor.farm.wheat_shortage()))
 }
@@ -167,19 +167,29 @@ pub fn Game.stance(self, village: Village) -> Stance {
   market.stance(village, @grain_price(), @neighbor(village).goodwill, rng.between(0, max_mood))
 }
 
-// The highest market price at which a harvest today would feed every household.
+// The villages as this week will leave them, with the kingdom where it is now.
+fn Game.neighbors_at_weeks_end(self) -> List<Neighbor> {
+  sky = @sky()
+  @neighbors.map(neighbor => neighbor.after_week(sky))
+}
+
+// The highest market price at which a harvest at the end of this week would feed every household.
 pub fn Game.highest_price(self) -> Price? {
   require @accounts is none and not @is_deserted()
 
   // At that price everyone eats, and at one crown more they don't.
+  spec sellers = @neighbors_at_weeks_end()
   claim match result {
     some(price) => price >= 16
-      and outlook.feeds_all(@neighbors, price, @summer, @households)
-      and not outlook.feeds_all(@neighbors, price + 1, @summer, @households)
-    none => not outlook.feeds_all(@neighbors, 16, @summer, @households)
+      and outlook.feeds_all(sellers, price, @summer, @households)
+      and not outlook.feeds_all(sellers, price + 1, @summer, @households)
+    none => not outlook.feeds_all(sellers, 16, @summer, @households)
   }
 
-  outlook.highest_price(@neighbors, @summer, @households)
+  claim outlook.highest_price(sellers, @summer, @households) returns _
+    and result == outlook.highest_price(sellers, @summer, @households)
+
+  outlook.highest_price(@neighbors_at_weeks_end(), @summer, @households)
 }
 
 // Whether any village has this week's shade. A gift is a sale at no price.
@@ -407,9 +417,10 @@ pub fn Game.end_week(edit self) {
   claim @households == old @households or (@households < old @households and @stock < 4)
 
   // At harvest, everyone eats just when the market had a figure and the price is no higher.
-  claim if @accounts is some(accounts) and not (old self).is_deserted() {
-    (@households == old @households)
-      == ((old self).highest_price() is some(figure) and accounts.grain_price <= figure)
+  claim if @accounts is some(accounts)
+      and old @households >= 150
+      and (old self).highest_price() returns figure {
+    (@households == old @households) == (figure is some(most) and accounts.grain_price <= most)
   }
 
   // Claims are paid at the market price, and one is left unpaid only if the crowns ran out on it.
@@ -423,8 +434,7 @@ pub fn Game.end_week(edit self) {
       }
   }
 
-  sky = @sky()
-  for edit neighbor in @neighbors { neighbor.pass_week(sky) }
+  @neighbors = @neighbors_at_weeks_end()
   @flight.pass_week(@stock)
   if @week < last_week { @week += 1 } else { @reap() }
 }
@@ -438,6 +448,14 @@ fn Game.reap(edit self) {
   // This is the harvest that the market's figure is about.
   claim (@households == old @households)
     == outlook.feeds_all(old @neighbors, (old self).grain_price(), old @summer, old @households)
+  claim if old @households >= 150
+      and outlook.highest_price(old @neighbors, old @summer, old @households) returns figure {
+    (@households == old @households) == (figure is some(most) and market_price(@neighbors) <= most)
+  }
+
+  proof if @households >= 150 {
+    outlook.figure_decides(@neighbors, @grain_price(), @summer, @households)
+  }
 
   accounts = harvest.reckon(@neighbors, @grain_price(), @summer, @households)
   prove accounts.neighbors.map(neighbor => neighbor.farm)

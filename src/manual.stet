@@ -65,8 +65,10 @@ pub const rules = """
             haggling, it's all or nothing, and a purchase moors you. Grain
             aboard stays yours, and is never taken for claims.
   MARKET    It gives each village's next price, and the highest market price at
-            which a harvest today would feed everyone. That counts the rents,
-            the claims and the granary, but not the weeks still to come.
+            which everyone would eat if the harvest came when this week ends,
+            with the kingdom where it is now. That counts this week's weather,
+            shade and lost goodwill, and the rents, the claims and the granary,
+            but not any later week. Old grain sells at today's prices.
   HARVEST   After week 20, each household pays 80 crowns. Unpaid claims are paid
             at the market price, and then each household needs 4 bushels. The
             granary counts first, and you buy the rest, which friends sell

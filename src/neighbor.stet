@@ -145,6 +145,12 @@ pub fn Neighbor.pass_week(edit self, sky: Sky) {
   @has_bought_this_week = false
 }
 
+pub fn Neighbor.after_week(self, sky: Sky) -> Neighbor {
+  var after = copy self
+  after.pass_week(sky)
+  after
+}
+
 pub fn Neighbor.begin_year(edit self) {
   // The harvest's loss is entered once, and what's owed is neither more nor less for that.
   claim @ledger.claimed == old @ledger.claimed + (old @farm).loss()

@@ -16,6 +16,13 @@ pub fn highest_price(neighbors: List<Neighbor>, summer: Summer, households: Hous
     none => not feeds_all(neighbors, 16, summer, households)
   }
 
+  // Those prices were really tried, so a proof can compare another harvest with theirs.
+  claim match result {
+    some(price) => feeds_all(neighbors, price, summer, households) returns _
+      and feeds_all(neighbors, price + 1, summer, households) returns _
+    none => feeds_all(neighbors, 16, summer, households) returns _
+  }
+
   if not feeds_all(neighbors, plenty_price, summer, households) { return none }
 
   var bearable: Price = plenty_price, too_dear: Price = 2 * plenty_price
@@ -86,6 +93,38 @@ pub proof fn cheaper_grain_starves_nobody(
 
     if not cheap.has_bread_for(households) {
       cheapest_first_buys_most(cheap.purchases, dear.purchases, cheap.closing)
+    }
+  }
+}
+
+// So whatever the market price turns out to be, the figure says whether everyone eats.
+pub proof fn figure_decides(
+  neighbors: List<Neighbor>,
+  price: Price,
+  summer: Summer,
+  households: Households,
+) {
+  require price >= 16 and summer.stock() <= (households - 1) * 4
+
+  claim if highest_price(neighbors, summer, households) returns figure
+      and feeds_all(neighbors, price, summer, households) returns is_fed {
+    is_fed == (figure is some(most) and price <= most)
+  }
+
+  if highest_price(neighbors, summer, households) returns figure
+      and feeds_all(neighbors, price, summer, households) returns _ {
+    prove harvest.reckon(neighbors, price, summer, households) returns _
+    if figure is some(most) {
+      prove harvest.reckon(neighbors, most, summer, households) returns _
+      prove harvest.reckon(neighbors, most + 1, summer, households) returns _
+      if price <= most {
+        cheaper_grain_starves_nobody(neighbors, price, most, summer, households)
+      } else {
+        cheaper_grain_starves_nobody(neighbors, most + 1, price, summer, households)
+      }
+    } else {
+      prove harvest.reckon(neighbors, 16, summer, households) returns _
+      cheaper_grain_starves_nobody(neighbors, 16, price, summer, households)
     }
   }
 }

@@ -269,7 +269,7 @@ test "the market lists what each village has sold and asks, and the dearest harv
     Thorn                       0  (out of reach)
     Yarrow                      0  asks 16
 
-    Everyone eats if grain is at most 22 at harvest, as things stand.
+    Everyone eats if grain is at most 21 at harvest, as things stand.
     """
   expect has_row(say(edit game, "buy y 25; m"), "Yarrow 25 asks 18")
 }
@@ -320,7 +320,7 @@ test "grain bought ahead is eaten at harvest, and its odd bushels save the kingd
 
 test "the market's figure allows for the claims that will fall due" {
   var game = Game.new(1, 3)
-  expect say(edit game, "{weeks(19)}; market").ends_with(figure(18))
+  expect say(edit game, "{weeks(19)}; market").ends_with(figure(16))
   page = say(edit game, "next")
   expect crowns_in(page) == "2,000; 0; 0; 0; +20,000; -6,302; -15,686; 12"
   expect bushels_in(page) == "0; 0; +682; -680; 2"
