@@ -51,3 +51,7 @@ test "the rules give the game's numbers for the granary" {
   expect says("Grain starts the year at {market.grain_price(0)} and usually ends near 23,")
   expect says("plus 1 for every full {granary.bushels_per_markup} that it has sold you this year.")
 }
+
+test "the rules say that grain can run out" {
+  expect says("A village sells at most half its wheat, and a bad year can leave too little")
+}

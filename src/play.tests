@@ -475,3 +475,36 @@ test "the market's figure counts this week in spring too, while old grain sells 
   expect say(edit game, "buy y 25").contains("for 420 crowns")
   expect say(edit game, "market").ends_with(figure(21))
 }
+
+fn totals(for_sale: Str, needed: Str) -> Text {
+  "\nFor sale at harvest: {for_sale}. Needed beyond the granary: {needed}."
+}
+
+const too_little = "\nSome will go hungry at any price, as things stand."
+
+// The sum of the "For sale" column in the harvest's accounts.
+fn offered_in(page: Str) -> Int {
+  table_from(page, "Grain  ").lines()[1..].filter_map(row => row.words().get(1)?.to_int()).sum()
+}
+
+test "the market warns when a bad year leaves too little for sale" {
+  var game = Game.new(519_622, 3)
+  expect say(edit game, "fly E8 1; {weeks(15)}; market")
+    .ends_with(totals("1,331", "1,000") + figure(18))
+  expect say(edit game, "next; market").ends_with(totals("922", "1,000") + too_little)
+  expect say(edit game, "{weeks(3)}; market").ends_with(totals("331", "1,000") + too_little)
+  expect offered_in(say(edit game, "next")) == 331
+}
+
+test "what's for sale at harvest goes by the place where the kingdom is now" {
+  var game = Game.new(47, 3)
+  expect say(edit game, "fly H6 1; {weeks(19)}; market").contains(totals("1,713", "1,000"))
+  expect say(edit game, "fly L2 1; market").contains(totals("1,724", "1,000"))
+  expect offered_in(say(edit game, "next")) == 1724
+}
+
+test "grain bought ahead lowers what's needed at harvest, and not what's for sale" {
+  var game = Game.new(1, 3)
+  expect say(edit game, "market").contains(totals("2,747", "1,000"))
+  expect say(edit game, "buy y 25; market").contains(totals("2,747", "975"))
+}
