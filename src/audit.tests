@@ -73,6 +73,8 @@ fn numbers(text: Str) -> List<Int> {
   text.words().filter_map(word => word.replace(",", "").trim_suffix(".").to_int())
 }
 
+fn number_after(page: Str, words: Str) -> Int? { numbers(try page.cut_text(words).1).first() }
+
 fn line_of(page: Str, label: Str) -> Text {
   page.lines().first_where(line => line.starts_with("{label}  ")) else panic("no such row")
 }
@@ -352,22 +354,34 @@ fn Audit.check_market(edit self) -> Text {
   }
 
   after = @at_weeks_end()
+  sellers = Village.all.filter(village => after.standings[Int(village)].goodwill > 0)
+  for_sale = sellers.sum(village => after.wheat(village) / 2)
+  needed = @households * 4 - @granary
   var too_dear = 16
   while after.would_feed_all(too_dear) { too_dear += 1 }
+  verdict = if for_sale < needed {
+    "Some will go hungry at any price"
+  } else if too_dear == 16 {
+    "Some will go hungry even at 16"
+  } else {
+    "Everyone eats if grain is at most {too_dear - 1} at harvest"
+  }
+
   expect page.ends_with(
-    if too_dear == 16 {
-      "Some will go hungry even at 16, as things stand."
-    } else {
-      "Everyone eats if grain is at most {too_dear - 1} at harvest, as things stand."
-    }
+    "\nFor sale at harvest: {for_sale.with_commas()}. "
+      + "Needed beyond the granary: {needed.with_commas()}.\n{verdict}, as things stand."
   )
   page
 }
 
 // The market's page in week 20 is held against the accounts that came straight after it.
 fn check_promise(market_page: Str, accounts: Str) {
-  price = numbers(accounts.cut_text("at the market price of").1 else "")[0]
-  figure = market_page.cut_text("at most").1.map(rest => numbers(rest)[0])
+  (_, some(grain_table)) = accounts.cut_text("For sale") else panic("no grain table")
+  expect number_after(market_page, "For sale at harvest:")
+    == Village.all.sum(village => row(grain_table, village.title)[0])
+
+  price = number_after(accounts, "at the market price of") else panic("no market price")
+  figure = number_after(market_page, "at most")
   expect accounts.contains("every household has its bread")
     == (figure is some(most) and price <= most)
 }
@@ -604,4 +618,10 @@ test "the auditor agrees with a reign that buys grain ahead" {
 test "the auditor agrees with a reign that hauls up the basket and flies on" {
   set_time_limit(120s)
   audit_reign(each(0..4), each(3, 20), each(false, true), flies_on: true)
+}
+
+// Seed 519622 has a first year whose weather alone leaves too little for sale.
+test "the auditor agrees with a reign in which grain runs out" {
+  set_time_limit(120s)
+  audit_reign(519_622, each(1, 20), each(false, true), buys_ahead: each(false, true))
 }
