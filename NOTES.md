@@ -25,9 +25,9 @@
 11. No bread appears or vanishes. The granary always holds all that I've bought in the reign less
     all that's been eaten, and never more than 400.
 12. Splitting a purchase into several, one straight after another, never changes what it costs.
-13. The figure in `market` is true of a harvest held when this week ends. If I type `next` straight
-    after it in week 20, everyone eats exactly when there was a figure and the market price is no
-    higher.
+13. What `market` says is true of a harvest held when this week ends. If I type `next` straight
+    after it in week 20, the harvest offers just the bushels shown, and everyone eats exactly when
+    there was a figure and the market price is no higher.
 14. Hauling up the basket takes exactly 1 power, and moves no crown or bushel.
 15. Hauling up the basket never wins me a fresh hearing. Two rejected offers end a village's talks
     for the week, wherever I made them from.
@@ -79,12 +79,14 @@ The game's own `rules` page (src/manual.stet) gives the numbers, and has to chan
 - The harvest in `market` collects the rents and pays the claims, with the goodwill that they win.
   A village that this week will drive from the basket sells nothing at it, though it still sells old
   grain today.
+- With no figure, `market` says that some will go hungry "at any price" if less is for sale than is
+  needed, and otherwise "even at 16".
 - At harvest the granary is eaten first, and only the rest is bought. It's never taken for claims,
   and stays mine if its seller leaves the basket.
 - At harvest the cheapest grain is bought first, and villages with the same price are bought from in
   alphabetical order.
-- A village sells at most half its wheat at harvest. When bread is short, all that I can afford is
-  bought, and up to three bushels that are too few to keep another household stay in the granary.
+- When bread is short, all that I can afford is bought, and up to three bushels that are too few to
+  keep another household stay in the granary.
 - If the treasury can't meet every claim at harvest, villages are paid in alphabetical order.
 - The table of crowns has eight rows: "Treasury in spring", "Shade sold", "Claims paid early",
   "Grain bought ahead", "Rents", the claims at the market price, "Grain" and "Crowns left".

@@ -42,7 +42,12 @@ is bought. Bushels too few to keep another household stay aboard for next year.
 ### The market
 `market` lists what each village has sold you and asks next, at today's prices. It then looks at a
 harvest held when this week ends, with the kingdom where it is now, so it counts this week's
-weather, shade and lost goodwill. It gives the highest market price at which everyone would eat.
+weather, shade and lost goodwill. It gives the bushels for sale, those that you need beyond the
+granary, and the highest market price at which everyone would eat.
+
+Grain can run out. A village sells at most half its wheat, and a bad year can leave too little,
+however rich you are. `market` then says that some will go hungry at any price. It can't see later
+weeks, so a good total in spring promises nothing.
 
 ## What's proved
 The proofs cover the rules below. Reading your orders, printing the replies and choosing which
@@ -113,8 +118,11 @@ reason a refusal gives are only tested, and no proof rules out a crash.
 - At the figure in `market`, a harvest at the end of this week would feed everyone, and at one crown
   more it wouldn't. Any lower price feeds everyone, and no higher one does. With no figure, some
   would go hungry even at 16.
-- If `next` follows `market` in week 20, everyone eats exactly when there was a figure and the market
-  price is no higher.
+- The total for sale is half the wheat of each village that this week will leave in the basket, and
+  the total needed is 4 bushels a household, less the granary. When less is for sale than is needed,
+  some would go hungry at any price.
+- If `next` follows `market` in week 20, the harvest offers just the bushels shown, and everyone eats
+  exactly when there was a figure and the market price is no higher.
 
 **Flying and time**
 - A flight takes its cost in power, and before harvest is refused only if you lack that or are
@@ -142,6 +150,6 @@ below zero is checked as the game runs.
 
 ## Where things are
 In src/, `sun`, `shadow`, `weather`, `crops` and `farm` are nature. `ledger`, `market`, `neighbor`,
-`bargain`, `granary` and `harvest` are money, and `outlook` finds the market's figure. `game` holds
+`bargain`, `granary` and `harvest` are money, and `outlook` finds the market's totals and figure. `game` holds
 a reign, `play` answers a line, and only `main` reads or prints. `books` is the record of a reign
 that the proofs keep, and isn't in the built game.

@@ -8,7 +8,7 @@ import ./granary { Count, Stock }
 import ./harvest { Accounts, Households, Summer, cost }
 import ./market { Price, Stance, max_mood }
 import ./neighbor { Neighbor, Sky }
-import ./outlook
+import ./outlook { Outlook }
 import ./shadow { Position }
 import ./vale { Square, Village }
 import ./weather { Weather }
@@ -173,23 +173,27 @@ fn Game.neighbors_at_weeks_end(self) -> List<Neighbor> {
   @neighbors.map(neighbor => neighbor.after_week(sky))
 }
 
-// The highest market price at which a harvest at the end of this week would feed every household.
-pub fn Game.highest_price(self) -> Price? {
+// How a harvest would go if it were held when this week ends.
+pub fn Game.outlook(self) -> Outlook {
   require @accounts is none and not @is_deserted()
 
-  // At that price everyone eats, and at one crown more they don't.
   spec sellers = @neighbors_at_weeks_end()
-  claim match result {
+  claim result.for_sale == harvest.on_offer(sellers) and result.needed == @households * 4 - @stock
+  claim outlook.highest_price(sellers, @summer, @households) returns _
+    and result.highest_price == outlook.highest_price(sellers, @summer, @households)
+
+  // At the highest price everyone eats, and at one crown more they don't.
+  claim match result.highest_price {
     some(price) => price >= 16
       and outlook.feeds_all(sellers, price, @summer, @households)
       and not outlook.feeds_all(sellers, price + 1, @summer, @households)
     none => not outlook.feeds_all(sellers, 16, @summer, @households)
   }
 
-  claim outlook.highest_price(sellers, @summer, @households) returns _
-    and result == outlook.highest_price(sellers, @summer, @households)
+  // No price is named when too little is for sale.
+  claim result.for_sale >= result.needed or result.highest_price is none
 
-  outlook.highest_price(@neighbors_at_weeks_end(), @summer, @households)
+  outlook.of(@neighbors_at_weeks_end(), @summer, @households)
 }
 
 // Whether any village has this week's shade. A gift is a sale at no price.
@@ -416,11 +420,14 @@ pub fn Game.end_week(edit self) {
   // No household leaves while there's bread aboard that would keep it.
   claim @households == old @households or (@households < old @households and @stock < 4)
 
-  // At harvest, everyone eats just when the market had a figure and the price is no higher.
+  // The harvest offers just the bushels that the market showed. Everyone eats just when the market
+  // had a figure and the price is no higher.
   claim if @accounts is some(accounts)
       and old @households >= 150
-      and (old self).highest_price() returns figure {
-    (@households == old @households) == (figure is some(most) and accounts.grain_price <= most)
+      and (old self).outlook() returns told {
+    accounts.lots.sum(lot => lot.bushels) == told.for_sale
+      and (@households == old @households)
+        == (told.highest_price is some(most) and accounts.grain_price <= most)
   }
 
   // Claims are paid at the market price, and one is left unpaid only if the crowns ran out on it.
@@ -445,7 +452,9 @@ fn Game.reap(edit self) {
   claim @accounts is some(accounts) and accounts.grain_price == market_price(@neighbors)
   claim every at, before in old @neighbors { @neighbors[at].farm == before.farm }
 
-  // This is the harvest that the market's figure is about.
+  // This is the harvest that the market's figures are about.
+  claim @accounts is some(accounts)
+    and accounts.lots.sum(lot => lot.bushels) == harvest.on_offer(old @neighbors)
   claim (@households == old @households)
     == outlook.feeds_all(old @neighbors, (old self).grain_price(), old @summer, old @households)
   claim if old @households >= 150

@@ -40,6 +40,8 @@ pub data Accounts {
   closing: Crowns,
 }
 
+pub fn Accounts.for_sale(self) -> Int { @lots.sum(lot => lot.bushels) }
+
 pub fn Accounts.bread_bought(self) -> Int { @purchases.sum(deal => deal.bushels) }
 
 // All that there is to eat, from the granary and from the harvest.
@@ -122,6 +124,9 @@ pub fn reckon(
       and (not neighbor.uses_basket() or result.lots[at].bushels == neighbor.farm.wheat() / 2)
   }
 
+  // The lots add up to all that the villages will sell, whatever the price, and no more is bought.
+  claim bread <= result.lots.sum(lot => lot.bushels) == on_offer(neighbors)
+
   // Friends sell cheaper.
   claim every at, neighbor in result.neighbors {
     result.purchases[at].price == (grain_price * (130 - neighbor.goodwill / 2)).ceil_div(100)
@@ -147,6 +152,11 @@ pub fn reckon(
 }
 
 pub spec fn cost(deals: [Deal]) -> Int { deals.sum(deal => deal.bushels * deal.price) }
+
+// Half the wheat of each village that uses the basket.
+pub spec fn on_offer(neighbors: [Neighbor]) -> Int {
+  neighbors.sum(neighbor => if neighbor.goodwill > 0 { neighbor.farm.wheat() / 2 } else { 0 })
+}
 
 pub spec fn bushels_owed(neighbors: [Neighbor]) -> Int {
   claim result >= 0

@@ -64,15 +64,18 @@ pub const rules = """
             1 for every full 10 that it has sold you this year. There's no
             haggling, it's all or nothing, and a purchase moors you. Grain
             aboard stays yours, and is never taken for claims.
-  MARKET    It gives each village's next price, and the highest market price at
-            which everyone would eat if the harvest came when this week ends,
-            with the kingdom where it is now. That counts this week's weather,
-            shade and lost goodwill, and the rents, the claims and the granary,
-            but not any later week. Old grain sells at today's prices.
+  MARKET    It gives each village's next price for old grain today. The rest is
+            for a harvest held when this week ends, with the kingdom where it is
+            now: the bushels for sale, those that you need beyond the granary,
+            and the highest market price at which everyone would eat. That
+            counts this week's weather, shade and lost goodwill, and the rents
+            and the claims, but not any later week.
   HARVEST   After week 20, each household pays 80 crowns. Unpaid claims are paid
             at the market price, and then each household needs 4 bushels. The
             granary counts first, and you buy the rest, which friends sell
-            cheaper. The unfed leave for good, and bushels too few to keep
-            another household stay in the granary. You begin with 250
-            households, and with fewer than 150 the kingdom falls.
+            cheaper. A village sells at most half its wheat, and a bad year can
+            leave too little, however rich you are. The unfed leave for good,
+            and bushels too few to keep another household stay in the granary.
+            You begin with 250 households, and with fewer than 150 the kingdom
+            falls.
   """

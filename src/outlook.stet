@@ -1,8 +1,35 @@
-// How dear grain can get before anyone goes hungry. Each price is tried on a real reckoning, so
-// that the answer goes by all of the harvest's rules.
+// How much grain a harvest would offer, and how dear it can get before anyone goes hungry. Each
+// answer comes from a real reckoning, so that it goes by all of the harvest's rules.
 import ./harvest { Households, Summer, bushels_per_household, cost }
 import ./market { Price, plenty_price }
 import ./neighbor { Deal, Neighbor }
+
+// `needed` is the bushels that the households need beyond the granary.
+pub data Outlook { for_sale: Int, needed: Int, highest_price: Price? }
+
+pub fn of(neighbors: List<Neighbor>, summer: Summer, households: Households) -> Outlook {
+  require summer.stock() <= (households - 1) * bushels_per_household
+
+  claim result.for_sale == harvest.on_offer(neighbors)
+  claim result.needed == households * 4 - summer.stock()
+  claim highest_price(neighbors, summer, households) returns _
+    and result.highest_price == highest_price(neighbors, summer, households)
+
+  // With too little for sale, some go hungry at any price.
+  claim every price: Price {
+    if result.for_sale < result.needed
+        and feeds_all(neighbors, price, summer, households) returns is_fed {
+      not is_fed
+    }
+  }
+
+  accounts = harvest.reckon(neighbors, plenty_price, summer, households)
+  Outlook {
+    for_sale: accounts.for_sale(),
+    needed: accounts.bread_needed - summer.stock(),
+    highest_price: highest_price(neighbors, summer, households),
+  }
+}
 
 // Returns none if even the lowest market price is too high.
 pub fn highest_price(neighbors: List<Neighbor>, summer: Summer, households: Households) -> Price? {

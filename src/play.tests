@@ -269,6 +269,7 @@ test "the market lists what each village has sold and asks, and the dearest harv
     Thorn                       0  (out of reach)
     Yarrow                      0  asks 16
 
+    For sale at harvest: 2,747. Needed beyond the granary: 1,000.
     Everyone eats if grain is at most 21 at harvest, as things stand.
     """
   expect has_row(say(edit game, "buy y 25; m"), "Yarrow 25 asks 18")

@@ -13,7 +13,7 @@ pub table Weather | rainfall: u8 | drying: u8 | sunshine: u8 {
 }
 
 // Every year has an early and a late drought and two hailstorms, so there's always work to be had.
-// The rain between them is spread evenly, so that no seed starves the kingdom by itself.
+// The rain between them is spread evenly, but a bad year can still leave too little grain for sale.
 pub fn for_year(seed: Int, year: Int) -> List<Weather> {
   var rng = random.stream(seed, year)
   var weeks = List<Weather>()
