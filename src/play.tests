@@ -509,3 +509,40 @@ test "grain bought ahead lowers what's needed at harvest, and not what's for sal
   expect say(edit game, "market").contains(totals("2,747", "1,000"))
   expect say(edit game, "buy y 25; market").contains(totals("2,747", "975"))
 }
+
+fn dying_lines(page: Str) -> List<Text> {
+  page.lines().filter(line => line.contains("dying field")).map(line => "{line}")
+}
+
+fn dying(village: Village, year: Str) -> Text {
+  "{village.title} has a dying field, so its year will stand at {year} after this week."
+}
+
+test "a year that's about to jump is announced under the table, for the place shown" {
+  var game = Game.new(10, 3)
+  expect dying_lines(say(edit game, "{weeks(13)}; fly G6 1; next")).is_empty()
+
+  page = say(edit game, "next")
+  expect dying_lines(page) == [dying(:rushby, "-90"), dying(:yarrow, "-66")]
+  expect table_from(page, "Village").lines()[6..].join("\n") == dying_lines(page).join("\n")
+  expect dying_lines(say(edit game, "look H5 1")) == [dying(:rushby, "-89"), dying(:yarrow, "-40")]
+
+  after = say(edit game, "next")
+  this_year = table_from(after, "Village").lines()[1..6].filter_map(row => row.words().get(2))
+  expect this_year.join("; ") == "-23; 0; -90; -4; -66"
+  expect dying_lines(after) == [dying(:rushby, "-97")]
+}
+
+test "a flight announces the jumps for the place where it ends" {
+  var game = Game.new(10, 3)
+  expect dying_lines(say(edit game, "{weeks(13)}; fly G6 1; {weeks(2)}; fly H5 1"))
+    == [dying(:rushby, "-89"), dying(:yarrow, "-40")]
+}
+
+test "a jump in a village's favor is announced too, even if the village won't talk" {
+  var game = Game.new(7, 3)
+  expect dying_lines(say(edit game, "fly L8 1; {weeks(18)}")).has(dying(:thorn, "+23"))
+
+  page = say(edit game, "pay t 1; pay t 1; look")
+  expect page.contains("(walked away)") and dying_lines(page).has(dying(:thorn, "+23"))
+}
