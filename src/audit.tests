@@ -402,12 +402,30 @@ fn Audit.check_rejection(edit self, reply: Str, village: Village) {
   expect reply.contains("won't bargain again") == (standing.goodwill > 0 and standing.refusals == 2)
 }
 
+// Under the table is a line for each year that will end the week 5 or more from its columns' sum.
+fn Audit.check_jumps(self, preview: Str) {
+  after = @at_weeks_end()
+  var lines = ""
+  for village in Village.all {
+    year = after.gain(village)
+    if (year - @gain(village) - @gain_this_week(village)).abs() < 5 { continue }
+
+    figure = "{if year > 0 { "+" } else { "" }}{year.with_commas()}"
+    lines.add(
+      "{village.title} has a dying field, so its year will stand at {figure} after this week.\n"
+    )
+  }
+
+  expect preview.contains("{line_of(preview, "Yarrow")}\n{lines}\nOver ")
+}
+
 fn Audit.end_week(edit self) {
   @check_survey()
   market_page = @check_market()
   preview = @say("look")
   expect preview.contains("This week  This year  Grievance  Goodwill  In the basket\n")
   @check_status(preview)
+  @check_jumps(preview)
   page = @say("next")
   after = @at_weeks_end()
   for at, village in Village.all {
