@@ -32,6 +32,8 @@
 15. Hauling up the basket never wins me a fresh hearing. Two rejected offers end a village's talks
     for the week, wherever I made them from.
 16. A week that spoils nothing and leaves a village owed nothing costs me none of its goodwill.
+17. When a week passes, "This year" is what the dying field's line said, or with no line is within 4
+    of the sum of "This week" and "This year".
 
 ## Other rules that a player would notice
 The game's own `rules` page (src/manual.stet) gives the numbers, and has to change when they do.
@@ -61,6 +63,8 @@ The game's own `rules` page (src/manual.stet) gives the numbers, and has to chan
 - "This week" is what the standing crops would lose if there had never been a kingdom, less what
   they do lose. It's what a village buys, and what it takes offense at. The weeks add up to "This
   year" until a field is dying in either harvest, and rounding can make any of them a bushel out.
+- A dying field's line appears just when the year will end the week 5 or more from that sum, either
+  way. It appears in week 20 too, and for a village that won't talk. The lines are alphabetical.
 - A week's bargain counts the soil that earlier weeks left damp or dry. So a village may buy though
   you cover none of its fields, or while your shadow is harming it. And it may not buy shade that
   helps it, if soil that you kept the rain off costs it as much.

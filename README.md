@@ -29,6 +29,13 @@ made them from.
 Once you've sold or given shade, you can't unmoor that week, since the village is counting on it.
 So settle grievances and buy grain first, and sell shade last.
 
+### Dying fields
+When a week passes, a village's "This year" usually moves by just "This week". But once a field is
+dying, the weather can move it too. If it will end the week 5 or more from the sum of the two
+columns, a line under the table says where it will stand, for the place shown:
+
+    Yarrow has a dying field, so its year will stand at -66 after this week.
+
 ### The granary
 Grain starts each year at 16 and usually ends near 23. `buy Y 25` buys 25 bushels of Yarrow's old
 grain ahead of that, for a granary that holds 400. Each costs what Yarrow would charge at harvest,
@@ -86,6 +93,9 @@ reason a refusal gives are only tested, and no proof rules out a crash.
 - When the week passes, "This year" moves by just "This week", unless one of the village's fields is
   dying (it has under 17 bushels left, or would have without you). Then the weather alone can raise
   a grievance by dozens of bushels, even in a week when you save some.
+- Either way, "This year" ends the week where the dying field's line said, or with no line within 4
+  of the two columns' sum. A village gets a line only if it has a dying field, and will be 5 or more
+  out.
 - A village that has left the basket strikes no bargain and sells no grain, and doesn't come back
   before spring. It does come back then if it has been paid in full.
 

@@ -400,6 +400,14 @@ pub fn Game.end_week(edit self) {
         or @neighbors[at].farm.gain() == before.farm.gain() + before.gain_under(shown))
   }
 
+  // Each village's year ends up where it was said to jump, or else within 4 of its columns' sum.
+  claim every at, before in old @neighbors {
+    match before.jump_under(shown) {
+      some(year) => @neighbors[at].farm.gain() == year
+      none => -4 <= @neighbors[at].farm.gain() - before.farm.gain() - before.gain_under(shown) <= 4
+    }
+  }
+
   claim @year == old @year and @flight.position == old @flight.position and not @flight.is_moored
   claim if old @week < 20 {
     @week == old @week + 1 and @accounts is none

@@ -44,7 +44,9 @@ pub const rules = """
             it does reap, wheat and hay together. "This week" is the bushels
             that you save (+) or spoil (-). "This year" is how far the harvest
             is up or down because of you, which the weather can also change once
-            a field is dying. A grievance is the loss that you haven't paid for.
+            a field is dying. If that will leave it 5 or more from the sum of
+            the two columns, a line under the table says where it will stand. A
+            grievance is the loss that you haven't paid for.
   BARGAINS  Grain gets dearer all year, so it's cheaper to pay early, unless you
             can make the loss good instead. Friends give more ground. Two
             rejected offers end a village's talks for the week.

@@ -9,6 +9,7 @@ import ./weather { Weather }
 
 pub const max_refusals = 2     // After this many in a week, a village walks away from the bargain.
 const forgiving_goodwill = 25  // A village that has been paid in full begins a year with no less.
+const smallest_jump = 5        // In bushels. A year that strays by less isn't remarked on.
 
 // What goodwill is lost and won by.
 const refusal_offense = 3
@@ -72,6 +73,19 @@ pub fn Neighbor.gain_under(self, sky: Sky) -> Int {
 
   lost = @farm.harvest() - @farm.grown(sky.week, sky.weather, sky.kingdom).harvest()
   @farm.at_risk(sky.week, sky.weather) - lost
+}
+
+// Where the year's gain will stand after a week under this sky, if that's far from where the week's
+// own gain would put it.
+pub fn Neighbor.jump_under(self, sky: Sky) -> Int? {
+  spec after = @farm.grown(sky.week, sky.weather, sky.kingdom).gain()
+  claim (result is none) == (-4 <= after - @farm.gain() - @gain_under(sky) <= 4)
+
+  // Only a dying field does that.
+  claim if result is some(year) { year == after and @farm.has_dying_field() }
+
+  year = @farm.grown(sky.week, sky.weather, sky.kingdom).gain()
+  if (year - @farm.gain() - @gain_under(sky)).abs() >= smallest_jump { year } else { none }
 }
 
 // A village that has left the basket can't be won back this way.

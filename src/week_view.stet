@@ -64,7 +64,18 @@ fn villages(game: Game, sky: Sky) -> Text {
     ])
   }
 
-  unicode.format_table(rows, [:left, :right, :right, :right, :right])
+  unicode.format_table(rows, [:left, :right, :right, :right, :right]) + dying_fields(game, sky)
+}
+
+fn dying_fields(game: Game, sky: Sky) -> Text {
+  var lines = ""
+  for neighbor in game.neighbors {
+    gain = neighbor.jump_under(sky) else continue
+    (title, year) = (neighbor.village.title, signed(gain))
+    lines.add("{title} has a dying field, so its year will stand at {year} after this week.\n")
+  }
+
+  lines
 }
 
 fn basket(game: Game, neighbor: Neighbor, sky: Sky) -> Text {
