@@ -546,3 +546,14 @@ test "a jump in a village's favor is announced too, even if the village won't ta
   page = say(edit game, "pay t 1; pay t 1; look")
   expect page.contains("(walked away)") and dying_lines(page).has(dying(:thorn, "+23"))
 }
+
+test "the warning before a last offer says when it would drive the village from the basket" {
+  var game = Game.new(1, 3)
+  _ = say(edit game, "fly H2 1; {weeks(9)}")
+  expect game.neighbor(:quarle).goodwill == 4
+  expect hear(edit game, "pay q 1").ends_with(
+    "One more such offer, and Quarle will leave the basket, and sell you none of this year's grain."
+  )
+  expect hear(edit game, "pay q 1").ends_with(basket_view.departure(:quarle))
+  expect not game.neighbor(:quarle).uses_basket()
+}
