@@ -398,7 +398,9 @@ fn Audit.check_rejection(edit self, reply: Str, village: Village) {
   standing.refusals += 1
   standing.sway(-3)
   expect reply.contains("has left the basket") == (standing.goodwill == 0)
-  expect reply.contains("will walk away") == (standing.goodwill > 0 and standing.refusals == 1)
+  expect reply.contains("will walk away") == (standing.goodwill > 3 and standing.refusals == 1)
+  expect reply.contains("will leave the basket")
+    == (1 <= standing.goodwill <= 3 and standing.refusals == 1)
   expect reply.contains("won't bargain again") == (standing.goodwill > 0 and standing.refusals == 2)
 }
 

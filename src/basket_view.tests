@@ -1,0 +1,23 @@
+import ./helpers { over, with_goodwill }
+import ./neighbor { Sky }
+
+test "the warning after a first rejection says just what a second does, at any goodwill" {
+  goodwill = each(4..=100)
+  var neighbor = with_goodwill(:nettlebed, goodwill)
+  neighbor.pass_week(Sky { week: 1, weather: :rain, kingdom: over("L8", 1) })
+  expect (neighbor.goodwill, neighbor.refusals_this_week) == (goodwill, 0)
+
+  neighbor.refuse()
+  outcome = Outcome.rejected(each(false, true))
+  reply = each(payment(neighbor, outcome, 0), sale(neighbor, outcome, 0))
+  expect reply.lines().all(line => line.size <= 80)
+
+  neighbor.refuse()
+  stakes = if neighbor.uses_basket() {
+    "walk away"
+  } else {
+    "leave the basket, and sell you none of this year's grain"
+  }
+
+  expect reply.replace("\n", " ").ends_with("One more such offer, and Nettlebed will {stakes}.")
+}
