@@ -50,6 +50,8 @@ The game's own `rules` page (src/manual.stet) gives the numbers, and has to chan
   sold or given shade, they say that I'm moored until next week.
 - Each village has a secret limit, from its character, its goodwill and the week's mood. It always
   accepts its own terms, and takes no more than it asked even if it's offered more.
+- A rejected offer costs 3 goodwill. A first that leaves 1 to 3 warns that another will make the
+  village leave the basket, and one that leaves more warns that it will walk away.
 - A week costs 1 goodwill for every full 6 bushels that it spoils, and 1 for every full 20 of the
   smaller of the grievance just before it passes and just after. Week 20 passes before the harvest
   pays any claim, so a grievance that only the harvest settles still counts.

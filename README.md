@@ -29,6 +29,12 @@ made them from.
 Once you've sold or given shade, you can't unmoor that week, since the village is counting on it.
 So settle grievances and buy grain first, and sell shade last.
 
+### Goodwill
+Spoiled crops, unpaid grievances and rejected offers cost goodwill. At 0 a village leaves the basket,
+and sells you none of this year's grain. Each week counts the smaller of the grievance just before
+it passes and just after, so a loss that you make good costs nothing more. After a first rejected
+offer, you're warned if another would make the village leave.
+
 ### Dying fields
 When a week passes, a village's "This year" usually moves by just "This week". But once a field is
 dying, the weather can move it too. If it will end the week 5 or more from the sum of the two

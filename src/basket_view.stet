@@ -30,10 +30,12 @@ fn rejection(neighbor: Neighbor, was_close: Bool) -> Text {
   title = neighbor.village.title
   sequel = if not neighbor.uses_basket() {
     departure(neighbor.village)
-  } else if neighbor.refusals_this_week < max_refusals {
-    "One more such offer, and {title} will walk away."
-  } else {
+  } else if neighbor.refusals_this_week >= max_refusals {
     "{title} won't bargain again this week."
+  } else if neighbor.is_one_refusal_from_leaving() {
+    "One more such offer, and {title} will leave the basket, and sell you none of this year's grain."
+  } else {
+    "One more such offer, and {title} will walk away."
   }
 
   paragraph("{rebuff(neighbor.village, was_close)} {sequel}")

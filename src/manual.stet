@@ -49,7 +49,8 @@ pub const rules = """
             grievance is the loss that you haven't paid for.
   BARGAINS  Grain gets dearer all year, so it's cheaper to pay early, unless you
             can make the loss good instead. Friends give more ground. Two
-            rejected offers end a village's talks for the week.
+            rejected offers end a village's talks for the week. After the first,
+            you're warned if another would use up the last of its goodwill.
   MOORING   Any offer or purchase moors you until next week, or until you type
             unmoor. Hauling up the basket takes 1 power and no time, and you can
             then fly on at the usual cost. Villages don't mind, and don't forget

@@ -126,7 +126,12 @@ pub spec fn Neighbor.has_only_sold(self, before: Neighbor, bushels: Int) -> Bool
     and self == Neighbor { ..before, sold_ahead: @sold_ahead }
 }
 
+pub fn Neighbor.is_one_refusal_from_leaving(self) -> Bool { @goodwill <= refusal_offense }
+
 pub fn Neighbor.refuse(edit self) {
+  // A rejection drives a village from the basket just when that was foretold.
+  claim @uses_basket() == not (old self).is_one_refusal_from_leaving()
+
   @refusals_this_week += 1
   @sway(-refusal_offense)
 }
