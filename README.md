@@ -30,10 +30,10 @@ Once you've sold or given shade, you can't unmoor that week, since the village i
 So settle grievances and buy grain first, and sell shade last.
 
 ### Goodwill
-Spoiled crops, unpaid grievances and rejected offers cost goodwill. At 0 a village leaves the basket,
-and sells you none of this year's grain. Each week counts the smaller of the grievance just before
-it passes and just after, so a loss that you make good costs nothing more. After a first rejected
-offer, you're warned if another would make the village leave.
+Spoiled crops, unpaid grievances and rejected offers cost goodwill. At 0 a village leaves the
+basket, and sells you none of this year's grain. Each week counts the smaller of the grievance just
+before it passes and just after, so a loss that you make good costs nothing more. After a first
+rejected offer, you're warned if another would make the village leave.
 
 ### Dying fields
 When a week passes, a village's "This year" usually moves by just "This week". But once a field is
@@ -105,6 +105,12 @@ reason a refusal gives are only tested, and no proof rules out a crash.
 - A village that has left the basket strikes no bargain and sells no grain, and doesn't come back
   before spring. It does come back then if it has been paid in full.
 
+**Goodwill**
+- A week costs a village 1 goodwill for every full 6 bushels spoiled under "This week", and 1 for
+  every full 20 of the smaller of its grievance just before the week passes and just after.
+- So a week that spoils nothing and leaves a village owed nothing costs none of its goodwill.
+  Week 20 passes before the harvest pays any claim.
+
 **The treasury**
 - Every crown that came or went in a year is in that year's accounts, once. The treasury in spring,
   plus shade sold and rents, less claims paid early, grain bought ahead, and the harvest's claims
@@ -137,8 +143,8 @@ reason a refusal gives are only tested, and no proof rules out a crash.
 - The total for sale is half the wheat of each village that this week will leave in the basket, and
   the total needed is 4 bushels a household, less the granary. When less is for sale than is needed,
   some would go hungry at any price.
-- If `next` follows `market` in week 20, the harvest offers just the bushels shown, and everyone eats
-  exactly when there was a figure and the market price is no higher.
+- If `next` follows `market` in week 20, the harvest offers just the bushels shown, and everyone
+  eats exactly when there was a figure and the market price is no higher.
 
 **Flying and time**
 - A flight takes its cost in power, and before harvest is refused only if you lack that or are
@@ -160,12 +166,12 @@ its own calendar, prices, goodwill and books. It takes the map and each year's w
 game.
 
 Other tests cover the map and the weather, the reading of orders, the villages' secret limits, the
-closing titles, and the rules page's figures for power, crops, the granary and the harvest.
-Simple rulers test the balance, so that idling loses and trading wins. That the treasury never goes
-below zero is checked as the game runs.
+warning before a last offer, the closing titles, and the rules page's figures for power, crops, the
+granary and the harvest. Simple rulers test the balance on a few seeds, so that idling loses and
+trading wins. That the treasury never goes below zero is checked as the game runs.
 
 ## Where things are
 In src/, `sun`, `shadow`, `weather`, `crops` and `farm` are nature. `ledger`, `market`, `neighbor`,
-`bargain`, `granary` and `harvest` are money, and `outlook` finds the market's totals and figure. `game` holds
-a reign, `play` answers a line, and only `main` reads or prints. `books` is the record of a reign
-that the proofs keep, and isn't in the built game.
+`bargain`, `granary` and `harvest` are money, and `outlook` finds the market's totals and figure.
+`game` holds a reign, `play` answers a line, and only `main` reads or prints. `books` is the record
+of a reign that the proofs keep, and isn't in the built game.

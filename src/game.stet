@@ -408,6 +408,14 @@ pub fn Game.end_week(edit self) {
     }
   }
 
+  // A week that spoils nothing and leaves a village owed nothing costs none of its goodwill.
+  claim every at, before in old @neighbors {
+    if before.gain_under(shown) >= 0
+        and before.ledger.claimed + @neighbors[at].farm.loss() <= before.ledger.paid {
+      @neighbors[at].goodwill == before.goodwill
+    }
+  }
+
   claim @year == old @year and @flight.position == old @flight.position and not @flight.is_moored
   claim if old @week < 20 {
     @week == old @week + 1 and @accounts is none
