@@ -1,11 +1,7 @@
 # Notes
 
 ## Open questions about the spec
-- Should `unmoor` work after I've sold shade that week? Its ticket makes no exception, but flying on
-  would break rule 8, and a village would have paid for shade that it never got. So the rule stands,
-  and `unmoor` is refused then, at no cost. Allowing it needs a ruling on what the buyer gets back.
-- Should a gift of shade hold me in the same way? It does, as a sale at no price, since it earns
-  goodwill for the bushels that it's to save.
+None.
 
 ## Rules that must always hold
 1. A village claims only the difference between its real harvest and its harvest under the same
@@ -46,10 +42,11 @@ The game's own `rules` page (src/manual.stet) gives the numbers, and has to chan
   done at any distance.
 - `unmoor` is refused for the first of these: the basket is already up, I have no power, I've sold
   or given shade this week. A rejected offer of shade doesn't stop it.
-- While I'm moored, a refused flight and a look from elsewhere both point me to `unmoor`. Once I've
-  sold or given shade, they say that I'm moored until next week.
+- While I'm moored, a refused flight and a look from elsewhere both point me to `unmoor`, even if I
+  have no power for it. Once I've sold or given shade, they say that I'm moored until next week.
 - Each village has a secret limit, from its character, its goodwill and the week's mood. It always
   accepts its own terms, and takes no more than it asked even if it's offered more.
+- Each deal's goodwill is rounded down by itself, so a small gift or payment earns none.
 - A rejected offer costs 3 goodwill. A first that leaves 1 to 3 warns that another will make the
   village leave the basket, and one that leaves more warns that it will walk away.
 - A week costs 1 goodwill for every full 6 bushels that it spoils, and 1 for every full 20 of the

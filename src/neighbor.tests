@@ -32,7 +32,6 @@ test "a village that's out of goodwill leaves the basket, and money doesn't brin
   expect not neighbor.uses_basket()
 }
 
-// NOTES.md asks the owner whether a village should pay for this gain.
 test "a village can gain with the kingdom far away, from soil that earlier shade kept damp" {
   var neighbor = Neighbor.new(:nettlebed)
   for _ in 0..2 {
