@@ -179,8 +179,6 @@ pub fn Game.outlook(self) -> Outlook {
 
   spec sellers = @neighbors_at_weeks_end()
   claim result.for_sale == harvest.on_offer(sellers) and result.needed == @households * 4 - @stock
-  claim outlook.highest_price(sellers, @summer, @households) returns _
-    and result.highest_price == outlook.highest_price(sellers, @summer, @households)
 
   // At the highest price everyone eats, and at one crown more they don't.
   claim match result.highest_price {

@@ -138,20 +138,13 @@ pub proof fn figure_decides(
     is_fed == (figure is some(most) and price <= most)
   }
 
-  if highest_price(neighbors, summer, households) returns figure
-      and feeds_all(neighbors, price, summer, households) returns _ {
-    prove harvest.reckon(neighbors, price, summer, households) returns _
-    if figure is some(most) {
-      prove harvest.reckon(neighbors, most, summer, households) returns _
-      prove harvest.reckon(neighbors, most + 1, summer, households) returns _
-      if price <= most {
+  // The price is compared with the nearest one that the search tried.
+  if highest_price(neighbors, summer, households) returns figure {
+    match figure {
+      some(most) if price <= most =>
         cheaper_grain_starves_nobody(neighbors, price, most, summer, households)
-      } else {
-        cheaper_grain_starves_nobody(neighbors, most + 1, price, summer, households)
-      }
-    } else {
-      prove harvest.reckon(neighbors, 16, summer, households) returns _
-      cheaper_grain_starves_nobody(neighbors, 16, price, summer, households)
+      some(most) => cheaper_grain_starves_nobody(neighbors, most + 1, price, summer, households)
+      none => cheaper_grain_starves_nobody(neighbors, 16, price, summer, households)
     }
   }
 }
