@@ -1,38 +1,36 @@
-import ./helpers { over }
-import ./neighbor { Sky }
+import ./helpers { shaded_nettlebed }
 import ./vale { Village }
 
-// The vale, after the kingdom has hung over Nettlebed's ripening wheat.
-fn vale_after(dark_weeks: Int) -> List<Neighbor> {
-  var neighbors = Village.all.map(village => Neighbor.new(village))
-  for _ in 0..dark_weeks {
-    neighbors[0].pass_week(Sky { week: 14, weather: :fair, kingdom: over("B3", 1) })
-  }
+fn unharmed_vale() -> List<Neighbor> { Village.all.map(village => Neighbor.new(village)) }
 
+fn vale_with(neighbor: Neighbor) -> List<Neighbor> {
+  var neighbors = unharmed_vale()
+  neighbors[Int(neighbor.village)] = neighbor
   neighbors
 }
 
 test "in a year with no harm, the kingdom pays only for its bread" {
-  accounts = reckon(vale_after(0), 16, Summer { opening: 500 }, 250)
+  accounts = reckon(unharmed_vale(), 16, Summer { opening: 500 }, 250)
   expect accounts.bread_bought() == 1000
   expect accounts.closing == 500 + 250 * rent_per_household - 16_000
 }
 
 test "only the bushels that weren't paid for in summer are paid for at harvest" {
-  var neighbors = vale_after(1)
+  var neighbors = vale_with(shaded_nettlebed())
   expect neighbors[0].compensate(10, budget: 400).bushels == 40
   accounts = reckon(neighbors, 20, Summer { opening: 400, paid_early: 400 }, 250)
   expect accounts.payments[0] == Deal { bushels: neighbors[0].farm.loss() - 40, price: 20 }
 }
 
 test "a village that has left the basket is paid its claim, and sells nothing" {
-  accounts = reckon(vale_after(4), 20, Summer { opening: 50_000 }, 1000)
+  accounts = reckon(vale_with(shaded_nettlebed(weeks: 4)), 20, Summer { opening: 50_000 }, 1000)
   expect accounts.payments[0].bushels == accounts.neighbors[0].farm.loss()
   expect accounts.purchases.map(deal => deal.bushels) == [0, 550, 550, 550, 550]
 }
 
 test "claims come before bread, and what can't be paid is still owed" {
-  accounts = reckon(vale_after(1), 20, Summer { opening: 205 - rent_per_household }, 1)
+  accounts =
+    reckon(vale_with(shaded_nettlebed()), 20, Summer { opening: 205 - rent_per_household }, 1)
   expect accounts.neighbors[0].grievance() == accounts.neighbors[0].farm.loss() - 10
   expect accounts.bread_bought() == 0
   expect accounts.closing == 5
@@ -64,13 +62,13 @@ test "lots of the same price are bought in order, until the need or the purse ru
 
 test "the granary is eaten first, and only the rest is bought" {
   (households, bought, left) = each((250, 600, 0), (100, 0, 0), (99, 0, 4))
-  accounts = reckon(vale_after(0), 16, Summer { opening: 0, opening_stock: 400 }, households)
+  accounts = reckon(unharmed_vale(), 16, Summer { opening: 0, opening_stock: 400 }, households)
   expect accounts.bread_bought() == bought and accounts.bread_left() == left
   expect accounts.households_fed() == households and accounts.bread_short() == 0
 }
 
 test "the granary isn't taken for a claim that the treasury can't meet" {
-  accounts = reckon(vale_after(1), 20, Summer { opening: 0, opening_stock: 7 }, 2)
+  accounts = reckon(vale_with(shaded_nettlebed()), 20, Summer { opening: 0, opening_stock: 7 }, 2)
   expect accounts.neighbors[0].grievance() == accounts.neighbors[0].farm.loss() - 8
   expect (accounts.households_fed(), accounts.bread_short(), accounts.bread_left()) == (1, 1, 3)
 }

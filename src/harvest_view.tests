@@ -1,5 +1,5 @@
 import ./harvest { Summer }
-import ./helpers { over, with_goodwill }
+import ./helpers { over, over_green_wheat, shaded_nettlebed, with_goodwill }
 import ./market { Goodwill }
 import ./neighbor { Sky }
 import ./vale { Village }
@@ -22,23 +22,17 @@ test title {
   [100, 100, 0, 100, 100], 6000, 250 => "the Long Shadow"
 }
 
-// Nettlebed, after a week's shade on its green wheat.
-fn aggrieved() -> Neighbor {
-  var neighbor = Neighbor.new(:nettlebed)
-  neighbor.pass_week(Sky { week: 1, weather: :fair, kingdom: over("B3", 1) })
-  neighbor
-}
-
 test "the accounts say what's still owed" {
   owed = each(1, 2)
-  summer = Summer { opening: (aggrieved().farm.loss() - owed) * 20 }
-  accounts = harvest.reckon([aggrieved()], 20, summer, 0)
+  neighbor = shaded_nettlebed(sky: over_green_wheat)
+  summer = Summer { opening: (neighbor.farm.loss() - owed) * 20 }
+  accounts = harvest.reckon([neighbor], 20, summer, 0)
   remark = "You still owe Nettlebed for {owed.with_noun("bushel", "bushels")}."
   expect page(accounts, 1).lines().has(remark)
 }
 
 test "the accounts say what was paid for and then made good" {
-  var neighbor = aggrieved()
+  var neighbor = shaded_nettlebed(sky: over_green_wheat)
   expect neighbor.compensate(20, budget: 20).bushels == 1
   neighbor.pass_week(Sky { week: 2, weather: :drought, kingdom: over("E2", 1) })
   accounts = harvest.reckon([neighbor], 20, Summer { opening: 20, paid_early: 20 }, 0)
@@ -46,7 +40,8 @@ test "the accounts say what was paid for and then made good" {
 }
 
 test "the accounts carry nothing forward for a village that's paid in full" {
-  accounts = harvest.reckon([aggrieved()], 20, Summer { opening: 5000 }, 0)
+  neighbor = shaded_nettlebed(sky: over_green_wheat)
+  accounts = harvest.reckon([neighbor], 20, Summer { opening: 5000 }, 0)
   expect carried_forward(accounts.neighbors[0]) == ""
 }
 

@@ -1,5 +1,6 @@
+// Places, skies and villages that several modules' tests share.
 import ./market { Goodwill }
-import ./neighbor { Neighbor }
+import ./neighbor { Neighbor, Sky }
 import ./shadow { Height, Position }
 import ./vale { Square, Village }
 
@@ -7,6 +8,16 @@ pub fn square_at(label: Str) -> Square { Square.from_label(label) else panic("no
 
 pub fn over(label: Str, height: Height) -> Position {
   Position { center: square_at(label), height }
+}
+
+// Fair weeks, with the kingdom low over Nettlebed's wheat.
+pub const over_green_wheat = Sky { week: 1, weather: :fair, kingdom: over("B3", 1) }
+pub const over_ripe_wheat = Sky { ..over_green_wheat, week: 14 }
+
+pub fn shaded_nettlebed(weeks: Int = 1, sky: Sky = over_ripe_wheat) -> Neighbor {
+  var neighbor = Neighbor.new(:nettlebed)
+  for _ in 0..weeks { neighbor.pass_week(sky) }
+  neighbor
 }
 
 pub fn with_goodwill(village: Village, goodwill: Goodwill) -> Neighbor {
