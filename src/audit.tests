@@ -9,6 +9,9 @@ import ./game { Game }
 import ./helpers { over }
 import ./nature_model
 import ./neighbor { Sky }
+import ./pages {
+  line_of, number_after, numbers, offered_in, row, table_of, table_of_crowns, unwrapped,
+}
 import ./pilot { best_place }
 import ./play
 import ./shadow { Cover, Position }
@@ -68,18 +71,6 @@ type Audit {
   bushels_lost: [Int; 5] = [0; 5],
   bushels_paid: [Int; 5] = [0; 5],
 }
-
-fn numbers(text: Str) -> List<Int> {
-  text.words().filter_map(word => word.replace(",", "").trim_suffix(".").to_int())
-}
-
-fn number_after(page: Str, words: Str) -> Int? { numbers(try page.cut_text(words).1).first() }
-
-fn line_of(page: Str, label: Str) -> Text {
-  page.lines().first_where(line => line.starts_with("{label}  ")) else panic("no such row")
-}
-
-fn row(page: Str, label: Str) -> List<Int> { numbers(line_of(page, label)) }
 
 fn Audit.say(edit self, line: Str) -> Text {
   text = play.respond(edit @game, line).text
@@ -240,7 +231,7 @@ fn Audit.basket(self, village: Village) -> Text {
 // Returns the reply on one line, or none if the village rightly won't talk.
 fn Audit.lower_basket(edit self, order: Str, village: Village, price: Int?) -> Text? {
   reply = @say("{order} {village.title} {price.map(crowns => "{crowns}") else ""}")
-  silence = @silence(village) else return reply.replace("\n", " ")
+  silence = @silence(village) else return unwrapped(reply)
   expect reply == "That village {silence.message}."
   none
 }
@@ -376,9 +367,7 @@ fn Audit.check_market(edit self) -> Text {
 
 // The market's page in week 20 is held against the accounts that came straight after it.
 fn check_promise(market_page: Str, accounts: Str) {
-  (_, some(grain_table)) = accounts.cut_text("For sale") else panic("no grain table")
-  expect number_after(market_page, "For sale at harvest:")
-    == Village.all.sum(village => row(grain_table, village.title)[0])
+  expect number_after(market_page, "For sale at harvest:") == offered_in(accounts)
 
   price = number_after(accounts, "at the market price of") else panic("no market price")
   figure = number_after(market_page, "at most")
@@ -473,7 +462,7 @@ fn Audit.begin_year(edit self) {
 fn Audit.check_accounts(edit self, page: Str) {
   expect line_of(page, "Bushels").ends_with("Without you  Reaped  Claim  Prepaid  Paid now  Crowns")
   expect page.contains("For sale  Price  Bought  Crowns  Goodwill  Uses the basket\n")
-  (_, some(grain_table)) = page.cut_text("For sale") else panic("no grain table")
+  grain_table = table_of(page, "Grain")
   expect row(page, "Treasury in spring") == [@left_last_year]
   expect row(page, "Shade sold") == [@receipts.filter(crowns => crowns > 0).sum()]
   expect row(page, "Claims paid early") == [@receipts.filter(crowns => crowns < 0).sum()]
@@ -515,7 +504,7 @@ fn Audit.check_accounts(edit self, page: Str) {
   }
 
   @treasury -= spent
-  expect row(page.cut_text("Rents").1 else "", "Grain") == [-spent]
+  expect row(table_of_crowns(page), "Grain") == [-spent]
   expect row(page, "Crowns left") == [@treasury]
   @left_last_year = @treasury
   expect page.lines().has("== Harvest accounts, year {@year} ==")
@@ -559,8 +548,7 @@ fn Audit.check_verdict(self, page: Str) {
     ("Welcome Cloud", "Long Shadow")
   }
 
-  unwrapped = page.replace("\n", " ")
-  (_, some(verdict)) = unwrapped.cut_text("Your reign ends") else panic("no verdict")
+  (_, some(verdict)) = unwrapped(page).cut_text("Your reign ends") else panic("no verdict")
   expect numbers(verdict) == [@households, @treasury, friends, 5]
   expect verdict.contains("call you the {if is_loved { if_loved } else { otherwise }}.")
 }

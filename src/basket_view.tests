@@ -1,5 +1,6 @@
 import ./helpers { over, with_goodwill }
 import ./neighbor { Sky }
+import ./pages { unwrapped }
 
 test "the warning after a first rejection says just what a second does, at any goodwill" {
   goodwill = each(4..=100)
@@ -19,5 +20,5 @@ test "the warning after a first rejection says just what a second does, at any g
     "leave the basket, and sell you none of this year's grain"
   }
 
-  expect reply.replace("\n", " ").ends_with("One more such offer, and Nettlebed will {stakes}.")
+  expect unwrapped(reply).ends_with("One more such offer, and Nettlebed will {stakes}.")
 }

@@ -1,4 +1,5 @@
 import server/scenarios { becomes_true, run_command, start_command }
+import ./pages { unwrapped }
 
 fn with_game(scene: fn()) { scenarios.run(main, autostart: false, scene) }
 
@@ -25,7 +26,7 @@ test "nonsense is answered, and the game goes on until the input ends" with scen
 test "the README's example plays as it says, in a reign of three years" with scenarios {
   with_game(() => {
     orders = "n\n".repeat(6) + "fly H5 1\nsell yarrow 10\npay nettlebed 14\n"
-    printed = run_command("--seed 1", input: orders).stdout.replace("\n", " ")
+    printed = unwrapped(run_command("--seed 1", input: orders).stdout)
     expect printed.contains("Year 1 of 3: June, week 7 of 20 == Weather: drought.")
     expect printed.contains("Yarrow pays you 730 crowns for 73 bushels at 10.")
     expect printed.contains("You pay Nettlebed 42 crowns for 3 bushels at 14.")

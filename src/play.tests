@@ -1,11 +1,6 @@
+import ./pages { bushels_in, cells_of, crowns_in, offered_in, table_of, table_of_crowns, this_year }
+import ./player { bare_fields, hear, say, wait_for_harvest, weeks }
 import ./vale { Village }
-
-// Types each line, and returns the reply to the last.
-fn say(edit game: Game, lines: Str) -> Text {
-  var text = ""
-  for line in lines.split(';') { text = respond(edit game, line).text }
-  text
-}
 
 test "bargaining moors the kingdom, and the next week finds it free" {
   var game = Game.new(1, 2)
@@ -50,25 +45,19 @@ test "any offer for shade moors the kingdom, though it can still look elsewhere"
   expect say(edit game, "next").contains("Over E2 at height 1.")
 }
 
-fn wait_for_harvest(edit game: Game) -> Text {
-  var text = ""
-  while game.accounts is none { text = say(edit game, "next") }
-  text
-}
-
 test "the accounts show who has left the basket, and a village that's paid returns in spring" {
   var game = Game.new(7, 2), insulted = ""
   while game.neighbor(:yarrow).uses_basket() and game.week < 20 {
-    for line in ["next", "pay yarrow 1", "pay yarrow 1"] { insulted += say(edit game, line) }
+    for line in ["next", "pay yarrow 1", "pay yarrow 1"] { insulted += hear(edit game, line) }
   }
 
-  expect insulted.replace("\n", " ").count("Yarrow has left the basket.") == 1
+  expect insulted.count("Yarrow has left the basket.") == 1
 
   accounts = wait_for_harvest(edit game)
   expect accounts.lines().any(line => line.starts_with("Yarrow") and line.ends_with("NO"))
   expect accounts.lines().any(line => line.starts_with("Quarle") and line.ends_with("yes"))
   expect say(edit game, each("fly F5", "pay yarrow", "sell rushby", "buy q 1", "market", "look"))
-    == winter
+    == bare_fields
   expect say(edit game, "next").contains("Year 2 of 2: May, week 1")
   expect game.neighbor(:yarrow).uses_basket()
 }
@@ -96,7 +85,7 @@ test "the manual can be read in any season" {
 // Seed 10 has two long droughts. By week 16 they'd have killed Yarrow's pasture, but for the shade.
 fn shading_yarrow_until_week_16() -> Game {
   var game = Game.new(10, 1)
-  _ = say(edit game, "fly H5 1" + "; next".repeat(15))
+  _ = say(edit game, "fly H5 1; {weeks(15)}")
   expect game.sky().weather == :drought
   game
 }
@@ -112,20 +101,6 @@ test "a village doesn't blame a distant kingdom for the drought" {
   _ = say(edit game, "fly L2; next")
   expect game.neighbor(:yarrow).goodwill == goodwill
 }
-
-fn weeks(count: Size) -> Text { List.filled(count, "next").join("; ") }
-
-fn table_from(page: Str, first_row: Str) -> Text {
-  page.split_text("\n\n").first_where(rows => rows.starts_with(first_row)) else panic("no accounts")
-}
-
-fn last_column(rows: Str) -> Text {
-  rows.lines().filter_map(line => line.words().last()).join("; ")
-}
-
-fn table_of_crowns(page: Str) -> Text { table_from(page, "Treasury in spring") }
-fn crowns_in(page: Str) -> Text { last_column(table_of_crowns(page)) }
-fn bushels_in(page: Str) -> Text { last_column(table_from(page, "Granary in spring")) }
 
 test "the accounts list the summer's crowns, at the prices that were really paid" {
   var game = Game.new(1, 3)
@@ -171,8 +146,7 @@ test "an advance that ends up as credit is listed when it's paid, and not again 
   expect first.contains("Yarrow credits you with 23 bushels")
 
   second = say(edit game, weeks(21))
-  yarrow = second.lines().first_where(line => line.starts_with("Yarrow  ")) else panic("no claim")
-  [_, _, _, _, prepaid, ..] = yarrow.words().list() else panic("short row")
+  [_, _, _, prepaid, ..] = cells_of(second, "Yarrow") else panic("short row")
   expect prepaid == "23"
   expect crowns_in(second) == "6; 0; 0; 0; +16,560; -5,200; -11,361; 5"
   expect second.contains("Too few hands") and game.is_over()
@@ -255,10 +229,6 @@ fn figure(price: Int) -> Text {
   "\nEveryone eats if grain is at most {price} at harvest, as things stand."
 }
 
-fn has_row(page: Str, row: Str) -> Bool {
-  page.lines().any(line => line.words().list().join(" ") == row)
-}
-
 test "the market lists what each village has sold and asks, and the dearest harvest that feeds all" {
   var game = Game.new(1, 3)
   expect say(edit game, "market") == """
@@ -272,7 +242,7 @@ test "the market lists what each village has sold and asks, and the dearest harv
     For sale at harvest: 2,747. Needed beyond the granary: 1,000.
     Everyone eats if grain is at most 21 at harvest, as things stand.
     """
-  expect has_row(say(edit game, "buy y 25; m"), "Yarrow 25 asks 18")
+  expect cells_of(say(edit game, "buy y 25; m"), "Yarrow") == ["25", "asks 18"]
 }
 
 test "grain bought ahead is eaten at harvest, and its odd bushels save the kingdom a year later" {
@@ -281,10 +251,10 @@ test "grain bought ahead is eaten at harvest, and its odd bushels save the kingd
   expect say(edit game, "buy y 50").contains("for 900 crowns")
   _ = say(edit game, "{weeks(6)}; fly H5 1; sell y; next; sell y; next; fly E8 1; {weeks(11)}")
   autumn = say(edit game, "market")
-  for row in ["Nettlebed 0 asks 22", "Quarle 0 asks 23", "Rushby 50 asks 30", "Yarrow 50 asks 27"] {
-    expect has_row(autumn, row)
-  }
-
+  expect cells_of(autumn, "Nettlebed") == ["0", "asks 22"]
+  expect cells_of(autumn, "Quarle") == ["0", "asks 23"]
+  expect cells_of(autumn, "Rushby") == ["50", "asks 30"]
+  expect cells_of(autumn, "Yarrow") == ["50", "asks 27"]
   expect autumn.ends_with(figure(21))
 
   first = say(edit game, "next")
@@ -306,17 +276,18 @@ test "grain bought ahead is eaten at harvest, and its odd bushels save the kingd
 
     Bread is 37 bushels short. You watch 10 households climb down the rope.
     """)
-  expect say(edit game, "buy y 1") == winter and say(edit game, "market") == winter
+  expect say(edit game, "buy y 1") == bare_fields and say(edit game, "market") == bare_fields
 
   opening = say(edit game, "next")
   expect opening.contains("Power 8/8") and opening.ends_with("Granary 3/400.")
   spring = say(edit game, "market")
-  expect has_row(spring, "Rushby 0 asks 18") and spring.ends_with(figure(20))
+  expect cells_of(spring, "Rushby") == ["0", "asks 18"]
+  expect spring.ends_with(figure(20))
 
   second = say(edit game, weeks(20))
   expect crowns_in(second) == "20; 0; 0; 0; +19,200; -4,225; -14,975; 20"
   expect bushels_in(second) == "3; 0; +599; -600; 2"
-  expect game.households == 150 and second.ends_with(winter)
+  expect game.households == 150 and second.ends_with(bare_fields)
 }
 
 test "the market's figure allows for the claims that will fall due" {
@@ -367,25 +338,22 @@ test "the basket is hauled up with the power that the grain has left" {
 
 test "after a payment the kingdom can fly on to a drought, and crops grow where it ends the week" {
   var game = Game.new(1, 3)
-  expect say(edit game, "{weeks(6)}; pay n").replace("\n", " ").contains("Nettlebed 48 crowns")
+  expect hear(edit game, "{weeks(6)}; pay n").contains("Nettlebed 48 crowns")
   expect say(edit game, "u; fly H5 1").contains("Power 3/8")
-  expect say(edit game, "sell y").replace("\n", " ").contains("584 crowns for 73 bushels")
+  expect hear(edit game, "sell y").contains("584 crowns for 73 bushels")
 
   page = say(edit game, "next")
   expect page.contains("week 8 of 20")
   expect page.contains("Power 7/8") and page.contains("Treasury 2,536 crowns")
-  this_year = table_from(page, "Village").lines()[1..].filter_map(row => row.words().get(2))
-  expect this_year.join("; ") == "-1; -6; -32; 0; +45"
+  expect this_year(page) == "-1; -6; -32; 0; +45"
 }
 
 test "two rejected offers end a village's talks for the week, wherever they were made from" {
   var game = Game.new(1, 3)
-  first = say(edit game, "{weeks(6)}; fly H5 1; sell y 30")
-  expect first.replace("\n", " ").ends_with("Yarrow will walk away.")
+  expect hear(edit game, "{weeks(6)}; fly H5 1; sell y 30").ends_with("Yarrow will walk away.")
   expect say(edit game, "u; fly H4").contains("Over H4")
 
-  second = say(edit game, "sell y 30")
-  expect second.replace("\n", " ").ends_with("Yarrow won't bargain again this week.")
+  expect hear(edit game, "sell y 30").ends_with("Yarrow won't bargain again this week.")
   expect say(edit game, "u; fly H5").contains("Over H5 at height 1. Power 0/8")
   expect game.neighbor(:yarrow).goodwill == 50
   for line in ["sell y", "buy y 1", "pay y", "give y"] {
@@ -396,7 +364,7 @@ test "two rejected offers end a village's talks for the week, wherever they were
 test "unmoor isn't understood with more words, and waits for spring like any other order" {
   var game = Game.new(1, 3)
   expect say(edit game, "unmoor y") == Mistake.unknown.message
-  expect say(edit game, "{weeks(20)}; unmoor") == "The fields are bare. Type next for spring."
+  expect say(edit game, "{weeks(20)}; unmoor") == bare_fields
   expect say(edit game, "unmoor y") == Mistake.unknown.message
 }
 
@@ -415,9 +383,6 @@ test "a lack of power to haul the basket is told of before a sale of shade" {
   expect say(edit game, "sell y").contains("Yarrow pays you")
   expect say(edit game, "u") == "That takes 1 power, and you have 0."
 }
-
-// Replies are wrapped to fit the page, so this puts one back on a single line.
-fn hear(edit game: Game, lines: Str) -> Text { say(edit game, lines).replace("\n", " ") }
 
 fn grievance_and_goodwill(game: Game, village: Village) -> (Int, Int) {
   (game.neighbor(village).grievance(), game.neighbor(village).goodwill)
@@ -483,11 +448,6 @@ fn totals(for_sale: Str, needed: Str) -> Text {
 
 const too_little = "\nSome will go hungry at any price, as things stand."
 
-// The sum of the "For sale" column in the harvest's accounts.
-fn offered_in(page: Str) -> Int {
-  table_from(page, "Grain  ").lines()[1..].filter_map(row => row.words().get(1)?.to_int()).sum()
-}
-
 test "the market warns when a bad year leaves too little for sale" {
   var game = Game.new(519_622, 3)
   expect say(edit game, "fly E8 1; {weeks(15)}; market")
@@ -524,12 +484,11 @@ test "a year that's about to jump is announced under the table, for the place sh
 
   page = say(edit game, "next")
   expect dying_lines(page) == [dying(:rushby, "-90"), dying(:yarrow, "-66")]
-  expect table_from(page, "Village").lines()[6..].join("\n") == dying_lines(page).join("\n")
+  expect table_of(page, "Village").lines()[6..].join("\n") == dying_lines(page).join("\n")
   expect dying_lines(say(edit game, "look H5 1")) == [dying(:rushby, "-89"), dying(:yarrow, "-40")]
 
   after = say(edit game, "next")
-  this_year = table_from(after, "Village").lines()[1..6].filter_map(row => row.words().get(2))
-  expect this_year.join("; ") == "-23; 0; -90; -4; -66"
+  expect this_year(after) == "-23; 0; -90; -4; -66"
   expect dying_lines(after) == [dying(:rushby, "-97")]
 }
 

@@ -1,0 +1,25 @@
+// Plays the game by typing at it.
+import ./game { Game }
+import ./pages { unwrapped }
+import ./play
+
+pub const bare_fields = "The fields are bare. Type next for spring."
+
+// Types each of the orders, which are separated by semicolons, and returns the reply to the last.
+pub fn say(edit game: Game, orders: Str) -> Text {
+  var text = ""
+  for line in orders.split(';') { text = play.respond(edit game, line).text }
+  text
+}
+
+// Like `say`, with the reply on a single line.
+pub fn hear(edit game: Game, orders: Str) -> Text { unwrapped(say(edit game, orders)) }
+
+// The orders that let this many weeks pass.
+pub fn weeks(count: Size) -> Text { List.filled(count, "next").join("; ") }
+
+pub fn wait_for_harvest(edit game: Game) -> Text {
+  var text = ""
+  while game.accounts is none { text = say(edit game, "next") }
+  text
+}
