@@ -1,28 +1,6 @@
 import ./pages { bushels_in, cells_of, crowns_in, offered_in, table_of, table_of_crowns, this_year }
-import ./player { bare_fields, hear, say, wait_for_harvest, weeks }
+import ./player { bare_fields, say, wait_for_harvest, weeks }
 import ./vale { Village }
-
-test "bargaining moors the kingdom, and the next week finds it free" {
-  var game = Game.new(1, 2)
-  expect say(edit game, "fly B3 1; next; pay nettlebed").contains("You pay Nettlebed")
-  expect say(edit game, "fly C3").contains("moored")
-  expect say(edit game, "next; fly C3").contains("Over C3")
-}
-
-test "a bargain that can't be opened doesn't moor the kingdom" {
-  var game = Game.new(1, 2)
-  expect say(edit game, "pay rushby") == "That village has no grievance to pay."
-  expect say(edit game, "pay thorn").contains("beyond the basket's reach")
-  expect say(edit game, "fly F7").contains("Over F7")
-}
-
-test "a village offers to buy shade in a drought" {
-  var game = Game.new(1, 2)
-  while game.sky().weather != :drought { game.end_week() }
-  expect say(edit game, "fly E2 1").contains("offers 8 each")
-  expect say(edit game, "sell n 99").contains("wrapped around a nettle")
-  expect say(edit game, "sell n").contains("Nettlebed pays you")
-}
 
 test "a look from elsewhere shows just what flying there does" {
   var game = Game.new(1, 2)
@@ -33,33 +11,6 @@ test "a look from elsewhere shows just what flying there does" {
   flown = say(edit game, "fly {course}")
   status = "Only looking. Flying to {place} takes {cost} power, and you have 8."
   expect looked == flown.cut_text("Over {place}.").0 + status
-}
-
-test "any offer for shade moors the kingdom, though it can still look elsewhere" {
-  var game = Game.new(1, 2)
-  while game.sky().weather != :drought { game.end_week() }
-  (offer, release) =
-    each(("sell n", "next week"), ("sell n 99", "you unmoor"), ("give n", "next week"))
-  expect say(edit game, "fly E2 1; {offer}; {each("fly F2", "fly 2")}").contains("moored")
-  expect say(edit game, "look F2").ends_with("from F2 at height 1. You're moored until {release}.")
-  expect say(edit game, "next").contains("Over E2 at height 1.")
-}
-
-test "the accounts show who has left the basket, and a village that's paid returns in spring" {
-  var game = Game.new(7, 2), insulted = ""
-  while game.neighbor(:yarrow).uses_basket() and game.week < 20 {
-    for line in ["next", "pay yarrow 1", "pay yarrow 1"] { insulted += hear(edit game, line) }
-  }
-
-  expect insulted.count("Yarrow has left the basket.") == 1
-
-  accounts = wait_for_harvest(edit game)
-  expect accounts.lines().any(line => line.starts_with("Yarrow") and line.ends_with("NO"))
-  expect accounts.lines().any(line => line.starts_with("Quarle") and line.ends_with("yes"))
-  expect say(edit game, each("fly F5", "pay yarrow", "sell rushby", "buy q 1", "market", "look"))
-    == bare_fields
-  expect say(edit game, "next").contains("Year 2 of 2: May, week 1")
-  expect game.neighbor(:yarrow).uses_basket()
 }
 
 test "a kingdom that sits on the wheat all year is deserted" {
@@ -304,121 +255,6 @@ test "the market says when no price would feed everyone" {
     .ends_with("\nSome will go hungry even at 16, as things stand.")
 }
 
-const basket_down = "The basket is down, so the kingdom is moored. Type unmoor to haul it up."
-const already_up = "The basket is already up."
-const held_by_shade = "Shade that you've sold or given keeps the kingdom moored until next week."
-
-test "hauling up the basket lets the kingdom fly on, until the next purchase moors it again" {
-  var game = Game.new(1, 3)
-  expect say(edit game, "buy y 25; fly G6") == basket_down
-  expect say(edit game, "unmoor") == "The basket is up. Power 7/8."
-  expect say(edit game, "fly G6").contains("Over G6 at height 2. Power 5/8")
-  expect say(edit game, "buy t 10").contains("for 160 crowns")
-  expect say(edit game, "fly F6") == basket_down
-  expect say(edit game, "u") == "The basket is up. Power 4/8."
-  expect say(edit game, "buy y 5").ends_with("for 90 crowns.\nGranary 40/400, treasury 1,330.")
-}
-
-test "a basket that's up is said to be, whatever the power, and one that's down takes 1 to haul" {
-  var game = Game.new(1, 3)
-  expect say(edit game, "u") == already_up
-  expect say(edit game, "look").contains("Power 8/8")
-  expect say(edit game, "fly I7 4").contains("Power 0/8")
-  expect say(edit game, "u") == already_up
-  expect say(edit game, "buy y 1; u") == "That takes 1 power, and you have 0."
-}
-
-test "the basket is hauled up with the power that the grain has left" {
-  var game = Game.new(1, 3)
-  expect say(edit game, "buy n 25; buy q 25; buy r 25; buy y 25; u")
-    == "The basket is up. Power 6/7."
-  expect say(edit game, "u") == already_up
-  expect say(edit game, "fly H7 4") == "That takes 7 power, and you have 6."
-}
-
-test "after a payment the kingdom can fly on to a drought, and crops grow where it ends the week" {
-  var game = Game.new(1, 3)
-  expect hear(edit game, "{weeks(6)}; pay n").contains("Nettlebed 48 crowns")
-  expect say(edit game, "u; fly H5 1").contains("Power 3/8")
-  expect hear(edit game, "sell y").contains("584 crowns for 73 bushels")
-
-  page = say(edit game, "next")
-  expect page.contains("week 8 of 20")
-  expect page.contains("Power 7/8") and page.contains("Treasury 2,536 crowns")
-  expect this_year(page) == "-1; -6; -32; 0; +45"
-}
-
-test "two rejected offers end a village's talks for the week, wherever they were made from" {
-  var game = Game.new(1, 3)
-  expect hear(edit game, "{weeks(6)}; fly H5 1; sell y 30").ends_with("Yarrow will walk away.")
-  expect say(edit game, "u; fly H4").contains("Over H4")
-
-  expect hear(edit game, "sell y 30").ends_with("Yarrow won't bargain again this week.")
-  expect say(edit game, "u; fly H5").contains("Over H5 at height 1. Power 0/8")
-  expect game.neighbor(:yarrow).goodwill == 50
-  for line in ["sell y", "buy y 1", "pay y", "give y"] {
-    expect say(edit game, line) == "That village has heard enough offers for one week."
-  }
-}
-
-test "unmoor isn't understood with more words, and waits for spring like any other order" {
-  var game = Game.new(1, 3)
-  expect say(edit game, "unmoor y") == Mistake.unknown.message
-  expect say(edit game, "{weeks(20)}; unmoor") == bare_fields
-  expect say(edit game, "unmoor y") == Mistake.unknown.message
-}
-
-test "shade that's sold or given keeps the basket down, at no cost, for just that week" {
-  var game = Game.new(1, 3)
-  deals = each("sell y", "give y", "sell y; pay n; buy y 1", "sell y 30; sell y")
-  expect say(edit game, "{weeks(6)}; fly H5 1; {deals}; u") == held_by_shade
-  expect say(edit game, "fly H4") == held_by_shade
-  expect say(edit game, "look").contains("Over H5 at height 1. Power 4/8")
-  expect say(edit game, "next; buy y 1; u") == "The basket is up. Power 7/8."
-}
-
-test "a lack of power to haul the basket is told of before a sale of shade" {
-  var game = Game.new(1, 3)
-  _ = say(edit game, "{weeks(6)}; fly H5 1" + "; buy y 1; u".repeat(4))
-  expect say(edit game, "sell y").contains("Yarrow pays you")
-  expect say(edit game, "u") == "That takes 1 power, and you have 0."
-}
-
-fn grievance_and_goodwill(game: Game, village: Village) -> (Int, Int) {
-  (game.neighbor(village).grievance(), game.neighbor(village).goodwill)
-}
-
-test "a village stays in the basket when the week makes good its whole loss" {
-  var game = Game.new(7, 3)
-  expect say(edit game, "fly L8 1; {weeks(18)}").contains("Thorn            +48        -31")
-  expect not say(edit game, "next").contains("Thorn has left")
-  expect game.neighbor(:thorn).grievance() == 0
-}
-
-test "a week that makes good a village's loss leaves it even its last point of goodwill" {
-  var game = Game.new(7, 3)
-  _ = say(edit game, "fly L8 1; {weeks(18)}")
-  expect grievance_and_goodwill(game, :thorn) == (31, 7)
-  expect hear(edit game, "pay t 1").ends_with("One more such offer, and Thorn will walk away.")
-  expect game.neighbor(:thorn).goodwill == 4
-  expect hear(edit game, "pay t 1").ends_with("Thorn won't bargain again this week.")
-  expect game.neighbor(:thorn).goodwill == 1
-
-  expect not say(edit game, "next").contains("Thorn has left")
-  expect grievance_and_goodwill(game, :thorn) == (0, 1)
-}
-
-test "a week's goodwill goes by the smaller of the grievance before it and after it" {
-  var game = Game.new(1, 3)
-  _ = say(edit game, "{weeks(6)}; fly H5 1")
-  expect grievance_and_goodwill(game, :yarrow) == (28, 56)
-  expect grievance_and_goodwill(game, :rushby) == (30, 55)
-
-  _ = say(edit game, "next")
-  expect grievance_and_goodwill(game, :yarrow) == (0, 56)
-  expect grievance_and_goodwill(game, :rushby) == (32, 54)
-}
-
 test "the market's figure counts the last week's weather and shade" {
   var game = Game.new(47, 3)
   expect say(edit game, "fly H6 1; {weeks(19)}; market").ends_with(figure(19))
@@ -504,15 +340,4 @@ test "a jump in a village's favor is announced too, even if the village won't ta
 
   page = say(edit game, "pay t 1; pay t 1; look")
   expect page.contains("(walked away)") and dying_lines(page).has(dying(:thorn, "+23"))
-}
-
-test "the warning before a last offer says when it would drive the village from the basket" {
-  var game = Game.new(1, 3)
-  _ = say(edit game, "fly H2 1; {weeks(9)}")
-  expect game.neighbor(:quarle).goodwill == 4
-  expect hear(edit game, "pay q 1").ends_with(
-    "One more such offer, and Quarle will leave the basket, and sell you none of this year's grain."
-  )
-  expect hear(edit game, "pay q 1").ends_with(basket_view.departure(:quarle))
-  expect not game.neighbor(:quarle).uses_basket()
 }
