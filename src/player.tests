@@ -1,9 +1,14 @@
-// Plays the game by typing at it.
+// Plays the game by typing at it, and has the replies that several subjects' tests expect.
 import ./game { Game }
 import ./pages { unwrapped }
 import ./play
 
 pub const bare_fields = "The fields are bare. Type next for spring."
+
+// The last line of the market's page, when it has a figure.
+pub fn figure(price: Int) -> Text {
+  "\nEveryone eats if grain is at most {price} at harvest, as things stand."
+}
 
 // Types each of the orders, which are separated by semicolons, and returns the reply to the last.
 pub fn say(edit game: Game, orders: Str) -> Text {
