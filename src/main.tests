@@ -44,3 +44,11 @@ test "no order is taken after the verdict" with scenarios {
 test "a bad option is refused" with scenarios {
   with_game(() => { expect run_command("--seed x").exit_code == 2 })
 }
+
+test "a reign of no years is refused" with scenarios {
+  with_game(() => {
+    played = run_command("--years 0")
+    expect played.exit_code == 2 and played.stdout == ""
+    expect played.stderr.contains("--years must be at least 1")
+  })
+}

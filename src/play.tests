@@ -1,5 +1,5 @@
 // Looking around, and the seasons. The tests of each other subject have a file in play/.
-import ./player { say, wait_for_harvest }
+import ./player { bare_fields, say, wait_for_harvest, weeks }
 
 test "a look from elsewhere shows just what flying there does" {
   var game = Game.new(1, 2)
@@ -30,4 +30,14 @@ test "the manual can be read in any season" {
   if each(false, true) { _ = wait_for_harvest(edit game) }
   expect say(edit game, "help") == manual.orders
   expect say(edit game, "rules") == manual.rules
+}
+
+test "in winter an order waits for spring, but one that can't be read is still told so" {
+  var game = Game.new(1, 3)
+  expect say(edit game, "{weeks(20)}; survey") == bare_fields
+  expect say(edit game, "buy y 0")
+    == "Give a count of bushels, a whole number of at least 1, as in buy Y 25."
+  expect say(edit game, "pay y 0")
+    == "A price is a whole number of crowns a bushel, and at least 1."
+  expect say(edit game, "next").starts_with("== Year 2 of 3: May, week 1 of 20 ==")
 }

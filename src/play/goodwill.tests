@@ -1,6 +1,7 @@
 // Haggling, and how goodwill is won and lost.
 import ../basket_view
 import ../game { Game }
+import ../pages { cells_of }
 import ../player { bare_fields, hear, say, wait_for_harvest, weeks }
 import ../vale { Village }
 
@@ -14,6 +15,39 @@ test "a village offers to buy shade in a drought" {
   expect say(edit game, "fly E2 1").contains("offers 8 each")
   expect say(edit game, "sell n 99").contains("wrapped around a nettle")
   expect say(edit game, "sell n").contains("Nettlebed pays you")
+}
+
+test "an aggrieved village pays for every saved bushel, even those that make good its loss" {
+  var game = Game.new(14, 3)
+  _ = say(edit game, "fly B8 3; {weeks(15)}")
+  expect grievance_and_goodwill(game, :rushby) == (71, 11)
+  expect hear(edit game, "sell r")
+    .contains("Rushby pays you 1,030 crowns for 103 bushels at 10. Goodwill 15,")
+
+  [_, year, grievance, goodwill, _] =
+    cells_of(say(edit game, "next"), "Rushby") else panic("short row")
+  expect year == "+32" and grievance == "0" and goodwill == "15"
+}
+
+test "shade sold cheap earns goodwill, but a small gift earns none" {
+  var game = Game.new(1, 3)
+  expect cells_of(say(edit game, "{weeks(6)}; fly H5 1"), "Yarrow")
+    == ["+73", "-28", "28", "56", "asks 16, offers 8 each"]
+  expect hear(edit game, "sell y 1")
+    .contains("Yarrow pays you 73 crowns for 73 bushels at 1. Goodwill 75,")
+
+  expect game.neighbor(:nettlebed).goodwill == 60
+  expect hear(edit game, "give n").contains("You save Nettlebed 2 bushels as a gift. Goodwill 60,")
+}
+
+test "each payment's goodwill is rounded down by itself" {
+  var weekly = Game.new(1, 3)
+  for _ in 0..6 { _ = say(edit weekly, "next; pay r") }
+  expect (weekly.neighbor(:rushby).goodwill, weekly.treasury) == (56, 1520)
+
+  var at_once = Game.new(1, 3)
+  expect hear(edit at_once, "{weeks(6)}; pay r")
+    .ends_with("You pay Rushby 480 crowns for 30 bushels at 16. Goodwill 57, treasury 1,520.")
 }
 
 test "two rejected offers end a village's talks for the week, wherever they were made from" {

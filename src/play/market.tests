@@ -76,3 +76,11 @@ test "the market warns when a bad year leaves too little for sale" {
   expect say(edit game, "{weeks(3)}; market").ends_with(totals("331", "1,000") + too_little)
   expect offered_in(say(edit game, "next")) == 331
 }
+
+test "the market has a figure when just enough is for sale, and none when it's a bushel short" {
+  var game = Game.new(519_622, 3)
+  expect say(edit game, "fly E8 1; buy r 39; buy y 38; {weeks(16)}; market")
+    .ends_with(totals("922", "923") + too_little)
+  expect say(edit game, "buy n 1").starts_with("You buy 1 bushel from Nettlebed for 27 crowns.")
+  expect say(edit game, "market").ends_with(totals("922", "922") + figure(18))
+}

@@ -64,6 +64,17 @@ test "a basket that's up is said to be, whatever the power, and one that's down 
   expect say(edit game, "buy y 1; u") == "That takes 1 power, and you have 0."
 }
 
+test "with no power the kingdom can still fly to where it is, and once moored is told to unmoor" {
+  var game = Game.new(1, 3)
+  page = say(edit game, "fly I7 4")
+  expect page.contains("Over I7 at height 4. Power 0/8")
+  expect say(edit game, "fly I7") == page
+
+  expect say(edit game, "buy y 1; fly I6") == basket_down
+  expect say(edit game, "look I6")
+    .ends_with("Only looking from I6 at height 4. You're moored until you unmoor.")
+}
+
 test "the basket is hauled up with the power that the grain has left" {
   var game = Game.new(1, 3)
   expect say(edit game, "buy n 25; buy q 25; buy r 25; buy y 25; u")
