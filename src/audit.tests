@@ -2,74 +2,38 @@
 // It keeps its own calendar, tracks the kingdom from the orders, and grows its own crops by
 // nature_model. From the game it takes only the map of the vale and each year's weather.
 import random
+import ./audit/village_model { VillageModel }
 import ./bargain { Silence }
-import ./crops { Plot }
-import ./farm { Field }
 import ./game { Game }
 import ./helpers { over }
-import ./nature_model
 import ./neighbor { Sky }
 import ./pages {
   line_of, number_after, numbers, offered_in, row, table_of, table_of_crowns, unwrapped,
 }
 import ./pilot { best_place }
 import ./play
-import ./shadow { Cover, Position }
+import ./shadow { Position }
 import ./vale { Square, Village, all_squares }
 import ./weather
 
 const months: List<Text> = ["May", "June", "July", "August", "September"]
-const no_cover = Cover { shade: 0, is_beneath: false }
-
-// How a village stands with the kingdom.
-type Standing { goodwill: Int = 60, refusals: Int = 0, has_bought: Bool = false }
-
-fn Standing.sway(edit self, points: Int) {
-  if @goodwill > 0 { @goodwill = (@goodwill + points).clamp(0, 100) }
-}
-
-fn sown(village: Village) -> List<Field> {
-  var fields = List<Field>()
-  for square in all_squares() {
-    :field(owner, crop) = square.ground() else continue
-    plot = nature_model.sown(crop)
-    if owner == village {
-      fields.push(Field { square, real: plot, without_kingdom: plot })
-    }
-  }
-
-  fields
-}
-
-fn grow(edit fields: List<Field>, sky: Sky) {
-  for edit field in fields {
-    cover = nature_model.cover(sky.kingdom, field.square, sky.week)
-    field.real = nature_model.grown(field.real, sky.week, sky.weather, cover)
-    field.without_kingdom =
-      nature_model.grown(field.without_kingdom, sky.week, sky.weather, no_cover)
-  }
-}
 
 type Audit {
   game: Game,
   seed: Int,
   year: Int = 1,
   weeks_passed: Int = 0,
-  farms: List<List<Field>> = Village.all.map(sown),
+  villages: List<VillageModel> = Village.all.map(id => VillageModel.new(id)),
   kingdom: Position = over("E7", 2),
   power: Int = 8,
   is_moored: Bool = false,
   households: Int = 250,
-  standings: List<Standing> = List.filled(5, Standing {}),
   treasury: Int = 2000,
   left_last_year: Int = 2000,
   receipts: List<Int> = [],  // The crowns from each of this year's bargains. A payment is negative.
   granary: Int = 0,
   granary_in_spring: Int = 0,
-  bought_ahead: [Int; 5] = [0; 5],
   spent_ahead: Int = 0,
-  bushels_lost: [Int; 5] = [0; 5],
-  bushels_paid: [Int; 5] = [0; 5],
 }
 
 fn Audit.say(edit self, line: Str) -> Text {
@@ -78,28 +42,7 @@ fn Audit.say(edit self, line: Str) -> Text {
   text
 }
 
-fn Audit.plots(self, village: Village, has_kingdom: Bool) -> List<Plot> {
-  @farms[Int(village)].map(field => if has_kingdom { field.real } else { field.without_kingdom })
-}
-
-fn Audit.harvest(self, village: Village, has_kingdom: Bool) -> Int {
-  @plots(village, has_kingdom).sum(plot => plot.tenths) / 10
-}
-
-fn Audit.wheat(self, village: Village) -> Int {
-  @plots(village, true).filter(plot => plot.crop == :wheat).sum(plot => plot.tenths) / 10
-}
-
-fn Audit.grain_price(self) -> Int {
-  16 + Village.all.sum(village => 1100 - @wheat(village)) / 250
-}
-
-fn Audit.gain(self, village: Village) -> Int { @harvest(village, true) - @harvest(village, false) }
-
-// This is negative if the village has been paid for more than it has lost.
-fn Audit.unpaid(self, village: Village) -> Int {
-  @bushels_lost[Int(village)] + max(-@gain(village), 0) - @bushels_paid[Int(village)]
-}
+fn Audit.grain_price(self) -> Int { 16 + @villages.sum(village => 1100 - village.wheat()) / 250 }
 
 fn Audit.squares_to(self, square: Square) -> Int {
   max((square.column - @kingdom.center.column).abs(), (square.row - @kingdom.center.row).abs())
@@ -107,7 +50,7 @@ fn Audit.squares_to(self, square: Square) -> Int {
 
 fn Audit.most_power(self) -> Int { 8 - @granary / 100 }
 
-fn Audit.has_sold_shade(self) -> Bool { @standings.any(standing => standing.has_bought) }
+fn Audit.has_sold_shade(self) -> Bool { @villages.any(village => village.has_shade) }
 
 fn Audit.fly(edit self, square: Square, height: Int) {
   reply = @say("fly {square.label()} {height}")
@@ -166,11 +109,14 @@ fn Audit.check_opening(self, page: Str) {
 fn Audit.check_survey(edit self) {
   page = @say("survey")
   expect page.lines().has("Bushels    Without you  Standing  Lost  Unpaid  Your credit")
-  for village in Village.all {
-    (without_kingdom, real) = (@harvest(village, false), @harvest(village, true))
-    unpaid = @unpaid(village)
-    expect row(page, village.title)
-      == [without_kingdom, real, max(without_kingdom - real, 0), max(unpaid, 0), max(-unpaid, 0)]
+  for village in @villages {
+    expect row(page, village.title()) == [
+      village.harvest_without_kingdom(),
+      village.harvest(),
+      village.loss(),
+      village.grievance(),
+      village.credit(),
+    ]
   }
 }
 
@@ -179,48 +125,26 @@ fn Audit.this_week(self) -> Sky {
   Sky { week, weather: weather.for_year(@seed, @year)[week - 1], kingdom: @kingdom }
 }
 
-fn Audit.gain_this_week(self, village: Village) -> Int {
-  sky = @this_week()
-  var fields = copy @farms[Int(village)]
-
-  // With no kingdom, a field would suffer as a full crop on that soil does, until it had none left.
-  var without_kingdom = 0
-  for field in fields {
-    full = Plot { ..field.without_kingdom, tenths: 1000 }
-    harm = 1000 - nature_model.grown(full, sky.week, sky.weather, no_cover).tenths
-    without_kingdom += field.without_kingdom.tenths - min(harm, field.real.tenths)
-  }
-
-  grow(edit fields, sky)
-  fields.sum(field => field.real.tenths) / 10 - without_kingdom.floor_div(10) - @gain(village)
-}
-
-// The books, with the crops and the standings as this week will leave them.
+// The books, with the villages as this week will leave them.
 fn Audit.at_weeks_end(self) -> Audit {
-  var after = copy self
-  for at, village in Village.all {
-    grow(edit after.farms[at], @this_week())
-    grievance = max(min(@unpaid(village), after.unpaid(village)), 0)
-    after.standings[at] = Standing { goodwill: @standings[at].goodwill }
-    after.standings[at].sway(min(@gain_this_week(village), 0) / 6 - grievance / 20)
-  }
-
-  after
+  sky = @this_week()
+  Audit { ..self, villages: @villages.map(village => village.after_week(sky)) }
 }
 
-fn Audit.silence(self, village: Village) -> Silence? {
-  standing = @standings[Int(village)]
-  if standing.goodwill == 0 { return :left_basket }
-  if @squares_to(village.home) + @kingdom.height > 7 { return :out_of_reach }
-  if standing.refusals == 2 { :walked_away } else { none }
+fn Audit.village(self, id: Village) -> edit VillageModel { @villages[Int(id)] }
+
+fn Audit.silence(self, village: VillageModel) -> Silence? {
+  if village.goodwill == 0 { return :left_basket }
+  if @squares_to(village.id.home) + @kingdom.height > 7 { return :out_of_reach }
+  if village.rejections == 2 { :walked_away } else { none }
 }
 
-fn Audit.basket(self, village: Village) -> Text {
+fn Audit.basket(self, village: VillageModel) -> Text {
   if @silence(village) is some(silence) { return silence.label }
 
   price = @grain_price()
-  would_buy = @gain_this_week(village) > 0 and not @standings[Int(village)].has_bought
-  match (@unpaid(village) > 0, would_buy) {
+  would_buy = village.gain_under(@this_week()) > 0 and not village.has_shade
+  match (village.grievance() > 0, would_buy) {
     (true, true) => "asks {price}, offers {price / 2} each"
     (true, false) => "asks {price} each"
     (false, true) => "offers {price / 2} each"
@@ -229,76 +153,93 @@ fn Audit.basket(self, village: Village) -> Text {
 }
 
 // Returns the reply on one line, or none if the village rightly won't talk.
-fn Audit.lower_basket(edit self, order: Str, village: Village, price: Int?) -> Text? {
-  reply = @say("{order} {village.title} {price.map(crowns => "{crowns}") else ""}")
-  silence = @silence(village) else return unwrapped(reply)
+fn Audit.lower_basket(edit self, order: Str, id: Village, price: Int?) -> Text? {
+  reply = @say("{order} {id.title} {price.map(crowns => "{crowns}") else ""}")
+  silence = @silence(@village(id)) else return unwrapped(reply)
   expect reply == "That village {silence.message}."
   none
 }
 
-fn Audit.pay(edit self, village: Village, offer: Int?) {
-  reply = @lower_basket("pay", village, offer) else return
+fn Audit.pay(edit self, id: Village, offer: Int?) {
+  reply = @lower_basket("pay", id, offer) else return
   asked = @grain_price()
   price = min(offer else asked, asked)
-  unpaid = @unpaid(village)
-  if unpaid <= 0 {
+  unpaid = @village(id).grievance()
+  if unpaid == 0 {
     expect reply.contains("has no grievance")
   } else if price > @treasury {
     expect reply.contains("can't afford one bushel")
-  } else if not reply.contains("You pay {village.title}") {
+  } else if not reply.contains("You pay {id.title}") {
     expect price < asked
-    @check_rejection(reply, village)
+    @enter_rejection(id)
+    check_rejection(reply, @village(id))
   } else {
-    at = Int(village)
     bushels = min(unpaid, @treasury / price)
-    @treasury -= bushels * price
-    @receipts.push(-bushels * price)
-    @bushels_paid[at] += bushels
-    expect @bushels_paid[at] <= @bushels_lost[at] + max(-@gain(village), 0)
+    @village(id).take_payment(bushels)
+    @enter_receipt(-bushels * price)
+    expect @village(id).credit() == 0
     expect reply.contains("which leaves {unpaid - bushels} unpaid") == (bushels < unpaid)
-    @standings[at].sway(bushels / 12)
-    @check_receipt(reply, village, [bushels * price, bushels, price])
+    @check_receipt(reply, id, [bushels * price, bushels, price])
   }
 }
 
 // A demand of 0 is a gift.
-fn Audit.sell(edit self, village: Village, demand: Int?) {
+fn Audit.sell(edit self, id: Village, demand: Int?) {
   answer = if demand == 0 {
-    @lower_basket("give", village, none)
+    @lower_basket("give", id, none)
   } else {
-    @lower_basket("sell", village, demand)
+    @lower_basket("sell", id, demand)
   }
 
   reply = answer else return
   offered = @grain_price() / 2
   price = demand else offered
-  bushels = @gain_this_week(village)
-  at = Int(village)
-  if @standings[at].has_bought {
+  bushels = @village(id).gain_under(@this_week())
+  if @village(id).has_shade {
     expect reply.contains("already has this week's shade")
   } else if bushels <= 0 {
     expect reply.contains("gains nothing")
-  } else if not reply.contains(if price == 0 { "as a gift" } else { "{village.title} pays you" }) {
+  } else if not reply.contains(if price == 0 { "as a gift" } else { "{id.title} pays you" }) {
     expect price > offered
-    @check_rejection(reply, village)
+    @enter_rejection(id)
+    check_rejection(reply, @village(id))
   } else {
-    @treasury += bushels * price
-    @receipts.push(bushels * price)
-    @standings[at].has_bought = true
-    @standings[at].sway(bushels / 25 + bushels * max(offered - price, 0) / 30)
+    @village(id).has_shade = true
+    @village(id).sway(bushels / 25 + bushels * max(offered - price, 0) / 30)
+    @enter_receipt(bushels * price)
     figures: List<Int> = if price == 0 { [bushels] } else { [bushels * price, bushels, price] }
-    @check_receipt(reply, village, figures)
+    @check_receipt(reply, id, figures)
   }
 }
 
-fn Audit.old_grain_price(self, village: Village, already_sold: Int) -> Int {
-  (@grain_price() * (130 - @standings[Int(village)].goodwill / 2) + 99) / 100 + already_sold / 10
+fn Audit.enter_receipt(edit self, crowns: Int) {
+  @is_moored = true
+  @treasury += crowns
+  @receipts.push(crowns)
 }
 
-fn Audit.buy(edit self, village: Village, count: Int) {
-  reply = @lower_basket("buy", village, count) else return
-  at = Int(village)
-  cost = List.filled_by(count, nth => @old_grain_price(village, @bought_ahead[at] + nth)).sum()
+fn Audit.check_receipt(self, reply: Str, id: Village, figures: [Int]) {
+  expect numbers(reply).first_items(figures.size) == figures
+  expect numbers(reply).last_items(2) == [@village(id).goodwill, @treasury]
+}
+
+fn Audit.enter_rejection(edit self, id: Village) {
+  @is_moored = true
+  @village(id).rejections += 1
+  @village(id).sway(-3)
+}
+
+fn check_rejection(reply: Str, village: VillageModel) {
+  (goodwill, rejections) = (village.goodwill, village.rejections)
+  expect reply.contains("has left the basket") == (goodwill == 0)
+  expect reply.contains("will walk away") == (goodwill > 3 and rejections == 1)
+  expect reply.contains("will leave the basket") == (1 <= goodwill <= 3 and rejections == 1)
+  expect reply.contains("won't bargain again") == (goodwill > 0 and rejections == 2)
+}
+
+fn Audit.buy(edit self, id: Village, count: Int) {
+  reply = @lower_basket("buy", id, count) else return
+  cost = @village(id).cost_of_old_grain(@grain_price(), count)
   if @granary + count > 400 {
     expect reply.contains("won't fit") and numbers(reply) == [400 - @granary]
   } else if cost > @treasury {
@@ -307,24 +248,23 @@ fn Audit.buy(edit self, village: Village, count: Int) {
     @treasury -= cost
     @spent_ahead += cost
     @granary += count
-    @bought_ahead[at] += count
+    @village(id).sold_ahead += count
     @power = min(@power, @most_power())
     @is_moored = true
     expect numbers(reply) == [count, cost, @treasury]
-    expect reply.contains(village.title) and reply.contains("Granary {@granary}/400")
+    expect reply.contains(id.title) and reply.contains("Granary {@granary}/400")
   }
 }
 
 // A harvest as the books stand, with every bushel that's for sale laid out in order of price.
 fn Audit.would_feed_all(self, market_price: Int) -> Bool {
   var purse = @treasury + @households * 80, for_sale = List<Int>()
-  for at, village in Village.all {
-    paid = min(max(@unpaid(village), 0), purse / market_price)
+  for village in @villages {
+    var seller = copy village
+    paid = min(village.grievance(), purse / market_price)
     purse -= paid * market_price
-    if @standings[at].goodwill == 0 { continue }
-
-    goodwill = min(@standings[at].goodwill + paid / 12, 100)
-    for_sale.grow_by(@wheat(village) / 2, (market_price * (130 - goodwill / 2) + 99) / 100)
+    seller.take_payment(paid)
+    for_sale.grow_by(seller.for_sale(), seller.harvest_price(market_price))
   }
 
   needed = @households * 4 - @granary
@@ -334,19 +274,18 @@ fn Audit.would_feed_all(self, market_price: Int) -> Bool {
 // Returns the page.
 fn Audit.check_market(edit self) -> Text {
   page = @say("market")
-  for at, village in Village.all {
-    sold = @bought_ahead[at]
+  for village in @villages {
     if @silence(village) is some(silence) {
-      expect row(page, village.title) == [sold]
-      expect line_of(page, village.title).ends_with(silence.label)
+      expect row(page, village.title()) == [village.sold_ahead]
+      expect line_of(page, village.title()).ends_with(silence.label)
     } else {
-      expect row(page, village.title) == [sold, @old_grain_price(village, sold)]
+      expect row(page, village.title())
+        == [village.sold_ahead, village.cost_of_old_grain(@grain_price(), 1)]
     }
   }
 
   after = @at_weeks_end()
-  sellers = Village.all.filter(village => after.standings[Int(village)].goodwill > 0)
-  for_sale = sellers.sum(village => after.wheat(village) / 2)
+  for_sale = after.villages.sum(village => village.for_sale())
   needed = @households * 4 - @granary
   var too_dear = 16
   while after.would_feed_all(too_dear) { too_dear += 1 }
@@ -375,35 +314,17 @@ fn check_promise(market_page: Str, accounts: Str) {
     == (figure is some(most) and price <= most)
 }
 
-fn Audit.check_receipt(edit self, reply: Str, village: Village, figures: [Int]) {
-  @is_moored = true
-  expect numbers(reply).first_items(figures.size) == figures
-  expect numbers(reply).last_items(2) == [@standings[Int(village)].goodwill, @treasury]
-}
-
-fn Audit.check_rejection(edit self, reply: Str, village: Village) {
-  @is_moored = true
-  edit standing = @standings[Int(village)]
-  standing.refusals += 1
-  standing.sway(-3)
-  expect reply.contains("has left the basket") == (standing.goodwill == 0)
-  expect reply.contains("will walk away") == (standing.goodwill > 3 and standing.refusals == 1)
-  expect reply.contains("will leave the basket")
-    == (1 <= standing.goodwill <= 3 and standing.refusals == 1)
-  expect reply.contains("won't bargain again") == (standing.goodwill > 0 and standing.refusals == 2)
-}
-
 // Under the table is a line for each year that will end the week 5 or more from its columns' sum.
 fn Audit.check_jumps(self, preview: Str) {
-  after = @at_weeks_end()
+  sky = @this_week()
   var lines = ""
-  for village in Village.all {
-    year = after.gain(village)
-    if (year - @gain(village) - @gain_this_week(village)).abs() < 5 { continue }
+  for village in @villages {
+    year = village.after_week(sky).gain()
+    if (year - village.gain() - village.gain_under(sky)).abs() < 5 { continue }
 
     figure = "{if year > 0 { "+" } else { "" }}{year.with_commas()}"
     lines.add(
-      "{village.title} has a dying field, so its year will stand at {figure} after this week.\n"
+      "{village.title()} has a dying field, so its year will stand at {figure} after this week.\n"
     )
   }
 
@@ -419,19 +340,17 @@ fn Audit.end_week(edit self) {
   @check_jumps(preview)
   page = @say("next")
   after = @at_weeks_end()
-  for at, village in Village.all {
-    gain = @gain_this_week(village)
-    grievance = max(@unpaid(village), 0)
-    goodwill = @standings[at].goodwill
-    expect row(preview, village.title)[..4] == [gain, @gain(village), grievance, goodwill]
-    expect line_of(preview, village.title).ends_with("  {@basket(village)}")
+  for village in @villages {
+    gain = village.gain_under(@this_week())
+    expect row(preview, village.title())[..4]
+      == [gain, village.gain(), village.grievance(), village.goodwill]
+    expect line_of(preview, village.title()).ends_with("  {@basket(village)}")
 
-    has_just_left = goodwill > 0 and after.standings[at].goodwill == 0
-    expect page.contains("{village.title} has left the basket.") == has_just_left
+    has_just_left = village.goodwill > 0 and after.village(village.id).goodwill == 0
+    expect page.contains("{village.title()} has left the basket.") == has_just_left
   }
 
-  @farms = after.farms
-  @standings = after.standings
+  @villages = after.villages
   @weeks_passed += 1
   @power = min(@power + 5 - @kingdom.height, @most_power())
   @is_moored = false
@@ -444,17 +363,12 @@ fn Audit.end_week(edit self) {
 }
 
 fn Audit.begin_year(edit self) {
-  for at, edit standing in @standings {
-    if @bushels_paid[at] >= @bushels_lost[at] { standing.goodwill = max(standing.goodwill, 25) }
-  }
-
+  for edit village in @villages { village.begin_year() }
   @year += 1
   @receipts.clear()
-  @bought_ahead = [0; 5]
   @spent_ahead = 0
   @power = 8
   @weeks_passed = 0
-  @farms = Village.all.map(sown)
   page = @say("next")
   @check_opening(page)
 }
@@ -472,33 +386,31 @@ fn Audit.check_accounts(edit self, page: Str) {
   funds = copy @treasury
   grain_price = @grain_price()
 
-  for at, village in Village.all {
-    lost = max(-@gain(village), 0)
-    prepaid = @bushels_paid[at] - @bushels_lost[at]
-    printed = row(page, village.title)
-    expect printed[..3] == [@harvest(village, false), @harvest(village, true), lost]
+  for edit village in @villages {
+    lost = village.loss()
+    prepaid = village.paid - village.claimed
+    printed = row(page, village.title())
+    expect printed[..3] == [village.harvest_without_kingdom(), village.harvest(), lost]
     expect printed[3] == prepaid and prepaid >= 0
 
     paid = min(max(lost - prepaid, 0), @treasury / grain_price)
     expect printed[4..] == [paid, paid * grain_price]
-    @bushels_lost[at] += lost
-    @bushels_paid[at] += paid
     @treasury -= printed[5]
-    @standings[at].sway(paid / 12)
+    village.take_payment(paid)
   }
 
   expect row(page, "Claims, at the market price of {grain_price}")
     == [grain_price, @treasury - funds]
 
   var bread = 0, spent = 0
-  for village in Village.all {
+  for village in @villages {
     [for_sale, price, bought, crowns, goodwill] =
-      row(grain_table, village.title) else panic("short row")
+      row(grain_table, village.title()) else panic("short row")
     expect bought <= for_sale and crowns == bought * price
-    expect for_sale == if goodwill > 0 { @wheat(village) / 2 } else { 0 }
-    expect goodwill == @standings[Int(village)].goodwill
-    expect price == (grain_price * (130 - goodwill / 2) + 99) / 100
-    expect line_of(grain_table, village.title).ends_with(if goodwill > 0 { "yes" } else { "NO" })
+    expect for_sale == village.for_sale()
+    expect goodwill == village.goodwill
+    expect price == village.harvest_price(grain_price)
+    expect line_of(grain_table, village.title()).ends_with(if goodwill > 0 { "yes" } else { "NO" })
     bread += bought
     spent += crowns
   }
@@ -525,7 +437,7 @@ fn Audit.check_bread(edit self, page: Str, bought: Int) {
   }
 
   expect row(page, "Granary in spring") == [@granary_in_spring]
-  expect row(page, "Bought ahead") == [@bought_ahead.sum()]
+  expect row(page, "Bought ahead") == [@villages.sum(village => village.sold_ahead)]
   expect row(page, "Bought at harvest") == [bought]
   expect row(page, "Eaten") == [-4 * @households]
   @granary = bread % 4
@@ -537,7 +449,7 @@ fn Audit.check_bread(edit self, page: Str, bought: Int) {
 }
 
 fn Audit.check_verdict(self, page: Str) {
-  goodwills = @standings.map(standing => standing.goodwill)
+  goodwills = @villages.map(village => village.goodwill)
   friends = goodwills.count(goodwill => goodwill > 0)
   is_loved = friends == 5 and goodwills.sum() >= 350
   (if_loved, otherwise) = if @households < 250 {
