@@ -29,7 +29,7 @@ type Audit {
   is_moored: Bool = false,
   households: Int = 250,
   treasury: Int = 2000,
-  left_last_year: Int = 2000,
+  treasury_in_spring: Int = 2000,
   receipts: List<Int> = [],  // The crowns from each of this year's bargains. A payment is negative.
   granary: Int = 0,
   granary_in_spring: Int = 0,
@@ -106,8 +106,7 @@ fn Audit.check_opening(self, page: Str) {
   @check_status(page)
 }
 
-fn Audit.check_survey(edit self) {
-  page = @say("survey")
+fn Audit.check_survey(self, page: Str) {
   expect page.lines().has("Bushels    Without you  Standing  Lost  Unpaid  Your credit")
   for village in @villages {
     expect row(page, village.title()) == [
@@ -271,9 +270,7 @@ fn Audit.would_feed_all(self, market_price: Int) -> Bool {
   for_sale.size >= needed and for_sale.sorted()[..needed].sum() <= purse
 }
 
-// Returns the page.
-fn Audit.check_market(edit self) -> Text {
-  page = @say("market")
+fn Audit.check_market(self, page: Str) {
   for village in @villages {
     if @silence(village) is some(silence) {
       expect row(page, village.title()) == [village.sold_ahead]
@@ -284,6 +281,10 @@ fn Audit.check_market(edit self) -> Text {
     }
   }
 
+  @check_outlook(page)
+}
+
+fn Audit.check_outlook(self, page: Str) {
   after = @at_weeks_end()
   for_sale = after.villages.sum(village => village.for_sale())
   needed = @households * 4 - @granary
@@ -301,7 +302,6 @@ fn Audit.check_market(edit self) -> Text {
     "\nFor sale at harvest: {for_sale.with_commas()}. "
       + "Needed beyond the granary: {needed.with_commas()}.\n{verdict}, as things stand."
   )
-  page
 }
 
 // The market's page in week 20 is held against the accounts that came straight after it.
@@ -331,121 +331,179 @@ fn Audit.check_jumps(self, preview: Str) {
   expect preview.contains("{line_of(preview, "Yarrow")}\n{lines}\nOver ")
 }
 
-fn Audit.end_week(edit self) {
-  @check_survey()
-  market_page = @check_market()
-  preview = @say("look")
+fn Audit.check_preview(self, preview: Str) {
   expect preview.contains("This week  This year  Grievance  Goodwill  In the basket\n")
-  @check_status(preview)
-  @check_jumps(preview)
-  page = @say("next")
-  after = @at_weeks_end()
+  sky = @this_week()
   for village in @villages {
-    gain = village.gain_under(@this_week())
     expect row(preview, village.title())[..4]
-      == [gain, village.gain(), village.grievance(), village.goodwill]
+      == [village.gain_under(sky), village.gain(), village.grievance(), village.goodwill]
     expect line_of(preview, village.title()).ends_with("  {@basket(village)}")
-
-    has_just_left = village.goodwill > 0 and after.village(village.id).goodwill == 0
-    expect page.contains("{village.title()} has left the basket.") == has_just_left
   }
 
-  @villages = after.villages
-  @weeks_passed += 1
-  @power = min(@power + 5 - @kingdom.height, @most_power())
-  @is_moored = false
+  @check_jumps(preview)
+  @check_status(preview)
+}
+
+// `before` is the villages as they stood before the week passed.
+fn Audit.check_departures(self, page: Str, before: [VillageModel]) {
+  for at, village in @villages {
+    has_just_left = before[at].goodwill > 0 and village.goodwill == 0
+    expect page.contains("{village.title()} has left the basket.") == has_just_left
+  }
+}
+
+fn Audit.end_week(edit self) {
+  survey = @say("survey")
+  market_page = @say("market")
+  preview = @say("look")
+  @check_survey(survey)
+  @check_market(market_page)
+  @check_preview(preview)
+
+  before = copy @villages
+  page = @say("next")
+  @enter_week()
+  @check_departures(page, before)
   if @weeks_passed == 20 {
     check_promise(market_page, page)
-    @check_accounts(page)
+    @close_year(page)
   } else {
     @check_opening(page)
   }
 }
 
+fn Audit.enter_week(edit self) {
+  self = @at_weeks_end()
+  @weeks_passed += 1
+  @power = min(@power + 5 - @kingdom.height, @most_power())
+  @is_moored = false
+}
+
 fn Audit.begin_year(edit self) {
-  for edit village in @villages { village.begin_year() }
-  @year += 1
-  @receipts.clear()
-  @spent_ahead = 0
-  @power = 8
-  @weeks_passed = 0
   page = @say("next")
+  @enter_spring()
   @check_opening(page)
 }
 
-fn Audit.check_accounts(edit self, page: Str) {
-  expect line_of(page, "Bushels").ends_with("Without you  Reaped  Claim  Prepaid  Paid now  Crowns")
-  expect page.contains("For sale  Price  Bought  Crowns  Goodwill  Uses the basket\n")
-  grain_table = table_of(page, "Grain")
-  expect row(page, "Treasury in spring") == [@left_last_year]
-  expect row(page, "Shade sold") == [@receipts.filter(crowns => crowns > 0).sum()]
-  expect row(page, "Claims paid early") == [@receipts.filter(crowns => crowns < 0).sum()]
-  expect row(page, "Grain bought ahead") == [-@spent_ahead]
-  expect row(page, "Rents") == [@households * 80]
-  @treasury += @households * 80
-  funds = copy @treasury
-  grain_price = @grain_price()
-
-  for edit village in @villages {
-    lost = village.loss()
-    prepaid = village.paid - village.claimed
-    printed = row(page, village.title())
-    expect printed[..3] == [village.harvest_without_kingdom(), village.harvest(), lost]
-    expect printed[3] == prepaid and prepaid >= 0
-
-    paid = min(max(lost - prepaid, 0), @treasury / grain_price)
-    expect printed[4..] == [paid, paid * grain_price]
-    @treasury -= printed[5]
-    village.take_payment(paid)
-  }
-
-  expect row(page, "Claims, at the market price of {grain_price}")
-    == [grain_price, @treasury - funds]
-
-  var bread = 0, spent = 0
-  for village in @villages {
-    [for_sale, price, bought, crowns, goodwill] =
-      row(grain_table, village.title()) else panic("short row")
-    expect bought <= for_sale and crowns == bought * price
-    expect for_sale == village.for_sale()
-    expect goodwill == village.goodwill
-    expect price == village.harvest_price(grain_price)
-    expect line_of(grain_table, village.title()).ends_with(if goodwill > 0 { "yes" } else { "NO" })
-    bread += bought
-    spent += crowns
-  }
-
-  @treasury -= spent
-  expect row(table_of_crowns(page), "Grain") == [-spent]
-  expect row(page, "Crowns left") == [@treasury]
-  @left_last_year = @treasury
-  expect page.lines().has("== Harvest accounts, year {@year} ==")
-  @check_bread(page, bread)
-  if @year == 3 and @households >= 150 { @check_verdict(page) }
+fn Audit.enter_spring(edit self) {
+  for edit village in @villages { village.begin_year() }
+  @year += 1
+  @weeks_passed = 0
+  @power = 8
+  @treasury_in_spring = @treasury
+  @granary_in_spring = @granary
+  @receipts.clear()
+  @spent_ahead = 0
 }
 
-fn Audit.check_bread(edit self, page: Str, bought: Int) {
-  bread = @granary + bought
-  if bread == @households * 4 {
-    expect page.contains(
-      "Up come {bought.with_commas()} bushels, and every household has its bread."
-    )
-  } else {
-    shortage = page.lines().filter(line => line.starts_with("Bread is")).flat_map(numbers)
-    expect shortage == [@households * 4 - bread, @households - bread / 4]
-    @households = bread / 4
+// What came and went at a harvest. `paid` and `bought` have each village's bushels.
+type Harvest {
+  households: Int,  // Before any left.
+  rents: Int,
+  paid: List<Int>,
+  bought: List<Int>,
+  cost_of_grain: Int,
+  bread: Int,  // The granary and what was bought.
+}
+
+// The auditor reads how much was bought from each village, and works out the rest.
+fn Audit.close_year(edit self, page: Str) {
+  grain_table = table_of(page, "Grain")
+  harvest = @enter_harvest(bought: Village.all.map(id => row(grain_table, id.title)[2]))
+
+  expect page.lines().has("== Harvest accounts, year {@year} ==")
+  @check_claims(page, harvest)
+  @check_grain(grain_table, harvest)
+  @check_crowns(table_of_crowns(page), harvest)
+  @check_bread(page, harvest)
+  @check_ending(page)
+}
+
+fn Audit.enter_harvest(edit self, bought: List<Int>) -> Harvest {
+  price = @grain_price()
+  rents = @households * 80
+  @treasury += rents
+
+  var paid = List<Int>(), cost_of_grain = 0
+  for at, edit village in @villages {
+    bushels = min(village.grievance(), @treasury / price)
+    village.take_payment(bushels)
+    @treasury -= bushels * price
+    paid.push(bushels)
+    cost_of_grain += bought[at] * village.harvest_price(price)
   }
 
+  bread = @granary + bought.sum()
+  harvest = Harvest { households: @households, rents, paid, bought, cost_of_grain, bread }
+  @treasury -= cost_of_grain
+  @households = bread / 4
+  @granary = bread % 4
+  harvest
+}
+
+fn Audit.check_claims(self, page: Str, harvest: Harvest) {
+  expect line_of(page, "Bushels").ends_with("Without you  Reaped  Claim  Prepaid  Paid now  Crowns")
+  for at, village in @villages {
+    paid = harvest.paid[at]
+    prepaid = village.paid - paid - village.claimed
+    expect prepaid >= 0
+    expect row(page, village.title()) == [
+      village.harvest_without_kingdom(),
+      village.harvest(),
+      village.loss(),
+      prepaid,
+      paid,
+      paid * @grain_price(),
+    ]
+  }
+}
+
+fn Audit.check_grain(self, rows: Str, harvest: Harvest) {
+  expect rows.contains("For sale  Price  Bought  Crowns  Goodwill  Uses the basket\n")
+  for at, village in @villages {
+    (price, bought) = (village.harvest_price(@grain_price()), harvest.bought[at])
+    expect bought <= village.for_sale()
+    expect row(rows, village.title())
+      == [village.for_sale(), price, bought, bought * price, village.goodwill]
+    expect line_of(rows, village.title()).ends_with(if village.goodwill > 0 { "yes" } else { "NO" })
+  }
+}
+
+fn Audit.check_crowns(self, rows: Str, harvest: Harvest) {
+  price = @grain_price()
+  expect row(rows, "Treasury in spring") == [@treasury_in_spring]
+  expect row(rows, "Shade sold") == [@receipts.filter(crowns => crowns > 0).sum()]
+  expect row(rows, "Claims paid early") == [@receipts.filter(crowns => crowns < 0).sum()]
+  expect row(rows, "Grain bought ahead") == [-@spent_ahead]
+  expect row(rows, "Rents") == [harvest.rents]
+  expect row(rows, "Claims, at the market price of {price}") == [price, -harvest.paid.sum() * price]
+  expect row(rows, "Grain") == [-harvest.cost_of_grain]
+  expect row(rows, "Crowns left") == [@treasury]
+}
+
+fn Audit.check_bread(self, page: Str, harvest: Harvest) {
+  bought = harvest.bought.sum()
   expect row(page, "Granary in spring") == [@granary_in_spring]
   expect row(page, "Bought ahead") == [@villages.sum(village => village.sold_ahead)]
   expect row(page, "Bought at harvest") == [bought]
   expect row(page, "Eaten") == [-4 * @households]
-  @granary = bread % 4
-  @granary_in_spring = @granary
   expect row(page, "Bushels left") == [@granary]
 
+  short = harvest.households * 4 - harvest.bread
+  if short == 0 {
+    expect page.contains(
+      "Up come {bought.with_commas()} bushels, and every household has its bread."
+    )
+  } else {
+    printed = page.lines().filter(line => line.starts_with("Bread is")).flat_map(numbers)
+    expect printed == [short, harvest.households - @households]
+  }
+}
+
+fn Audit.check_ending(self, page: Str) {
   expect page.contains("Too few hands") == (@households < 150)
   expect page.ends_with("Type next for spring.") == (@households >= 150 and @year < 3)
+  if @year == 3 and @households >= 150 { @check_verdict(page) }
 }
 
 fn Audit.check_verdict(self, page: Str) {
