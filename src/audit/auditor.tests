@@ -1,30 +1,31 @@
-// An auditor who sits beside an erratic player, and keeps separate books from what's printed.
+// An auditor who sits beside a ruler, and keeps separate books from what's printed.
 // It keeps its own calendar, tracks the kingdom from the orders, and grows its own crops by
 // nature_model. From the game it takes only the map of the vale and each year's weather.
-import random
-import ./audit/village_model { VillageModel }
-import ./bargain { Silence }
-import ./game { Game }
-import ./helpers { over }
-import ./neighbor { Sky }
-import ./pages {
+//
+// Each pub method gives an order and audits the reply. An enter_ method only moves the books on,
+// and a check_ method only holds a page against them.
+import ../bargain { Silence }
+import ../game { Game }
+import ../helpers { over }
+import ../neighbor { Sky }
+import ../pages {
   line_of, number_after, numbers, offered_in, row, table_of, table_of_crowns, unwrapped,
 }
-import ./pilot { best_place }
-import ./play
-import ./shadow { Position }
-import ./vale { Square, Village, all_squares }
-import ./weather
+import ../play
+import ../shadow { Position }
+import ../vale { Square, Village }
+import ../weather
+import ./village_model { VillageModel }
 
 const months: List<Text> = ["May", "June", "July", "August", "September"]
 
-type Audit {
-  game: Game,
+pub type Audit {
+  pub readonly game: Game,
   seed: Int,
   year: Int = 1,
-  weeks_passed: Int = 0,
+  pub readonly weeks_passed: Int = 0,
   villages: List<VillageModel> = Village.all.map(id => VillageModel.new(id)),
-  kingdom: Position = over("E7", 2),
+  pub readonly kingdom: Position = over("E7", 2),
   power: Int = 8,
   is_moored: Bool = false,
   households: Int = 250,
@@ -35,6 +36,8 @@ type Audit {
   granary_in_spring: Int = 0,
   spent_ahead: Int = 0,
 }
+
+pub fn Audit.new(seed: Int) -> Audit { Audit { game: Game.new(seed, 3), seed } }
 
 fn Audit.say(edit self, line: Str) -> Text {
   text = play.respond(edit @game, line).text
@@ -52,7 +55,7 @@ fn Audit.most_power(self) -> Int { 8 - @granary / 100 }
 
 fn Audit.has_sold_shade(self) -> Bool { @villages.any(village => village.has_shade) }
 
-fn Audit.fly(edit self, square: Square, height: Int) {
+pub fn Audit.fly(edit self, square: Square, height: Int) {
   reply = @say("fly {square.label()} {height}")
   cost = @squares_to(square) + max(2 * (height - @kingdom.height), @kingdom.height - height)
   if square.column is 0 | 12 or square.row is 0 | 8 {
@@ -70,7 +73,7 @@ fn Audit.fly(edit self, square: Square, height: Int) {
   }
 }
 
-fn Audit.unmoor(edit self) {
+pub fn Audit.unmoor(edit self) {
   reply = @say("unmoor")
   if not @is_moored {
     expect reply == "The basket is already up."
@@ -159,7 +162,7 @@ fn Audit.lower_basket(edit self, order: Str, id: Village, price: Int?) -> Text? 
   none
 }
 
-fn Audit.pay(edit self, id: Village, offer: Int?) {
+pub fn Audit.pay(edit self, id: Village, offer: Int?) {
   reply = @lower_basket("pay", id, offer) else return
   asked = @grain_price()
   price = min(offer else asked, asked)
@@ -183,7 +186,7 @@ fn Audit.pay(edit self, id: Village, offer: Int?) {
 }
 
 // A demand of 0 is a gift.
-fn Audit.sell(edit self, id: Village, demand: Int?) {
+pub fn Audit.sell(edit self, id: Village, demand: Int?) {
   answer = if demand == 0 {
     @lower_basket("give", id, none)
   } else {
@@ -236,7 +239,7 @@ fn check_rejection(reply: Str, village: VillageModel) {
   expect reply.contains("won't bargain again") == (goodwill > 0 and rejections == 2)
 }
 
-fn Audit.buy(edit self, id: Village, count: Int) {
+pub fn Audit.buy(edit self, id: Village, count: Int) {
   reply = @lower_basket("buy", id, count) else return
   cost = @village(id).cost_of_old_grain(@grain_price(), count)
   if @granary + count > 400 {
@@ -352,7 +355,7 @@ fn Audit.check_departures(self, page: Str, before: [VillageModel]) {
   }
 }
 
-fn Audit.end_week(edit self) {
+pub fn Audit.end_week(edit self) {
   survey = @say("survey")
   market_page = @say("market")
   preview = @say("look")
@@ -379,7 +382,7 @@ fn Audit.enter_week(edit self) {
   @is_moored = false
 }
 
-fn Audit.begin_year(edit self) {
+pub fn Audit.begin_year(edit self) {
   page = @say("next")
   @enter_spring()
   @check_opening(page)
@@ -521,85 +524,4 @@ fn Audit.check_verdict(self, page: Str) {
   (_, some(verdict)) = unwrapped(page).cut_text("Your reign ends") else panic("no verdict")
   expect numbers(verdict) == [@households, @treasury, friends, 5]
   expect verdict.contains("call you the {if is_loved { if_loved } else { otherwise }}.")
-}
-
-// The player steers at random one week in `blunder_odds`. One who `gives_way` follows the haggling
-// by taking a village's terms or making a gift, and then tries to fly off. One who `buys_ahead`
-// tries for some grain each week, and now and then for a great deal. One who `flies_on` begins each
-// week by dealing with one village, and tries to unmoor and fly after each offer or purchase.
-fn audit_reign(
-  seed: Int,
-  blunder_odds: Int,
-  gives_way: Bool,
-  buys_ahead: Bool = false,
-  flies_on: Bool = false,
-) {
-  var audit = Audit { game: Game.new(seed, 3), seed }, rng = random.new(seed)
-  while not audit.game.is_over() {
-    if audit.weeks_passed == 20 { audit.begin_year() }
-
-    if flies_on {
-      village = rng.sample(Village.all, 1)[0]
-      for _ in 0..rng.below(4) {
-        match rng.below(3) {
-          0 => audit.sell(village, rng.between(8, 30))
-          1 => audit.pay(village, rng.between(1, 25))
-          else => audit.buy(village, rng.between(1, 40))
-        }
-
-        audit.unmoor()
-        audit.fly(audit.kingdom.center, rng.between(1, 2))
-      }
-    }
-
-    if rng.below(blunder_odds) == 0 {
-      audit.fly(rng.sample(all_squares(), 1)[0], rng.between(1, 4))
-    } else {
-      place = best_place(audit.game)
-      audit.fly(place.center, place.height)
-    }
-
-    for village in Village.all {
-      for _ in 0..rng.below(3) { audit.sell(village, rng.between(5, 14)) }
-      for _ in 0..rng.below(3) { audit.pay(village, rng.between(12, 30)) }
-      if gives_way {
-        audit.sell(village, if rng.below(4) == 0 { 0 } else { none })
-        audit.pay(village, none)
-      }
-    }
-
-    if buys_ahead {
-      most = if rng.below(4) == 0 { 450 } else { 60 }
-      audit.buy(rng.sample(Village.all, 1)[0], rng.between(1, most))
-    }
-
-    if gives_way { audit.fly(audit.kingdom.center, rng.between(1, 2)) }
-    audit.end_week()
-  }
-}
-
-test "every preview, receipt and account agrees with the auditor's books" {
-  set_time_limit(120s)
-  audit_reign(each(Int.min_value(), 0, 1, 2, Int.max_value()), each(1, 3, 20), each(false, true))
-}
-
-test "the auditor agrees with a reign of blunders, whatever the seed" (seed: Int, gives_way: Bool) {
-  set_time_limit(120s)
-  audit_reign(seed, 1, gives_way)
-}
-
-test "the auditor agrees with a reign that buys grain ahead" {
-  set_time_limit(120s)
-  audit_reign(each(0..4), each(1, 3, 20), each(false, true), buys_ahead: true)
-}
-
-test "the auditor agrees with a reign that hauls up the basket and flies on" {
-  set_time_limit(120s)
-  audit_reign(each(0..4), each(3, 20), each(false, true), flies_on: true)
-}
-
-// Seed 519622 has a first year whose weather alone leaves too little for sale.
-test "the auditor agrees with a reign in which grain runs out" {
-  set_time_limit(120s)
-  audit_reign(519_622, each(1, 20), each(false, true), buys_ahead: each(false, true))
 }
