@@ -1,6 +1,6 @@
 // The two bargains that are struck by basket: paying for spoiled crops, and selling shade.
 import ./market { Price, Terms }
-import ./neighbor { Deal, Neighbor, Sky, max_refusals }
+import ./neighbor { Deal, Neighbor, Sky, max_rejections }
 import ./shadow { Height, Position }
 
 const rope_length = 7
@@ -30,7 +30,7 @@ pub fn reach(height: Height) -> Int { rope_length - height }
 pub spec fn will_talk(neighbor: Neighbor, kingdom: Position) -> Bool {
   squares = 7 - kingdom.height
   neighbor.goodwill > 0
-    and neighbor.refusals_this_week < 2
+    and neighbor.rejections_this_week < 2
     and -squares <= neighbor.village.home.column - kingdom.center.column <= squares
     and -squares <= neighbor.village.home.row - kingdom.center.row <= squares
 }
@@ -40,7 +40,7 @@ pub fn silence(neighbor: Neighbor, kingdom: Position) -> Silence? {
 
   if not neighbor.uses_basket() { return :left_basket }
   if kingdom.center.steps_to(neighbor.village.home) > reach(kingdom.height) { return :out_of_reach }
-  if neighbor.refusals_this_week >= max_refusals { return :walked_away }
+  if neighbor.rejections_this_week >= max_rejections { return :walked_away }
   none
 }
 
@@ -99,7 +99,7 @@ pub fn sell(
   terms: Terms,
   demand: Crowns?,
 ) -> Outcome {
-  claim if not (old neighbor).uses_basket() or old neighbor.has_bought_this_week { fails }
+  claim if not (old neighbor).uses_basket() or old neighbor.has_shade_this_week { fails }
   claim if fails {
     identical(neighbor, old neighbor) and treasury == old treasury
   }
@@ -109,7 +109,7 @@ pub fn sell(
   // A village pays only for bushels that it will really gain.
   claim if succeeds and result is :struck(deal) {
     0 < deal.bushels == neighbor.gain_under(sky)
-      and neighbor.has_bought_this_week
+      and neighbor.has_shade_this_week
       and treasury == old treasury + deal.bushels * deal.price
   }
 
@@ -117,7 +117,7 @@ pub fn sell(
   spec demanded = demand else terms.opening
   claim succeeds
     == (will_talk(old neighbor, sky.kingdom)
-      and not old neighbor.has_bought_this_week
+      and not old neighbor.has_shade_this_week
       and (old neighbor).gain_under(sky) > 0)
   claim if succeeds {
     match result {
@@ -127,7 +127,7 @@ pub fn sell(
   }
 
   if silence(neighbor, sky.kingdom) is some(reason) { fail reason }
-  if neighbor.has_bought_this_week { fail Obstacle.already_sold }
+  if neighbor.has_shade_this_week { fail Obstacle.already_sold }
 
   deal = Deal { bushels: neighbor.gain_under(sky), price: demand else terms.opening }
   if deal.bushels <= 0 { fail Obstacle.nothing_to_gain }
@@ -139,6 +139,6 @@ pub fn sell(
 }
 
 fn reject(edit neighbor: Neighbor, missed_by: Int) -> Outcome {
-  neighbor.refuse()
+  neighbor.reject_offer()
   :rejected(missed_by <= near_miss)
 }

@@ -1,7 +1,7 @@
 // What comes back up in the basket.
 import ./bargain { Outcome }
 import ./granary
-import ./neighbor { Deal, Neighbor, max_refusals }
+import ./neighbor { Deal, Neighbor, max_rejections }
 import ./vale { Village }
 import ./wording { bushels, crowns, paragraph }
 
@@ -30,9 +30,9 @@ fn rejection(neighbor: Neighbor, was_close: Bool) -> Text {
   title = neighbor.village.title
   sequel = if not neighbor.uses_basket() {
     departure(neighbor.village)
-  } else if neighbor.refusals_this_week >= max_refusals {
+  } else if neighbor.rejections_this_week >= max_rejections {
     "{title} won't bargain again this week."
-  } else if neighbor.is_one_refusal_from_leaving() {
+  } else if neighbor.is_one_rejection_from_leaving() {
     "One more such offer, and {title} will leave the basket, and sell you none of this year's grain."
   } else {
     "One more such offer, and {title} will walk away."

@@ -6,14 +6,14 @@ test "the warning after a first rejection says just what a second does, at any g
   goodwill = each(4..=100)
   var neighbor = with_goodwill(:nettlebed, goodwill)
   neighbor.pass_week(Sky { week: 1, weather: :rain, kingdom: over("L8", 1) })
-  expect (neighbor.goodwill, neighbor.refusals_this_week) == (goodwill, 0)
+  expect (neighbor.goodwill, neighbor.rejections_this_week) == (goodwill, 0)
 
-  neighbor.refuse()
+  neighbor.reject_offer()
   outcome = Outcome.rejected(each(false, true))
   reply = each(payment(neighbor, outcome, 0), sale(neighbor, outcome, 0))
   expect reply.lines().all(line => line.size <= 80)
 
-  neighbor.refuse()
+  neighbor.reject_offer()
   stakes = if neighbor.uses_basket() {
     "walk away"
   } else {

@@ -91,11 +91,11 @@ pub type Game {
 
   // Shade that has been sold stays where it was sold.
   claim every neighbor in @neighbors {
-    if neighbor.has_bought_this_week { @flight.is_moored and @accounts is none }
+    if neighbor.has_shade_this_week { @flight.is_moored and @accounts is none }
   }
 
   claim every method {
-    if any neighbor in old @neighbors { neighbor.has_bought_this_week } {
+    if any neighbor in old @neighbors { neighbor.has_shade_this_week } {
       @flight.position == old @flight.position
     }
   }
@@ -107,15 +107,15 @@ pub type Game {
       and @flight.power <= old @flight.power
       and every at, before in old @neighbors {
         @neighbors[at].farm == before.farm
-          and (@neighbors[at].has_bought_this_week or not before.has_bought_this_week)
+          and (@neighbors[at].has_shade_this_week or not before.has_shade_this_week)
       }
   }
 
   // No village rejects a third offer in a week, wherever the kingdom goes and however it's moored.
-  claim every neighbor in @neighbors { 0 <= neighbor.refusals_this_week <= 2 }
+  claim every neighbor in @neighbors { 0 <= neighbor.rejections_this_week <= 2 }
   claim every method except [end_week, pay, sell] {
     every at, before in old @neighbors {
-      @neighbors[at].refusals_this_week == before.refusals_this_week
+      @neighbors[at].rejections_this_week == before.rejections_this_week
     }
   }
 
@@ -196,7 +196,7 @@ pub fn Game.outlook(self) -> Outlook {
 
 // Whether any village has this week's shade. A gift is a sale at no price.
 pub fn Game.has_sold_shade(self) -> Bool {
-  @neighbors.any(neighbor => neighbor.has_bought_this_week)
+  @neighbors.any(neighbor => neighbor.has_shade_this_week)
 }
 
 pub fn Game.fly(edit self, target: Position) {
@@ -222,7 +222,7 @@ pub fn Game.unmoor(edit self) {
   claim succeeds
     == (old @flight.is_moored
       and old @flight.power >= 1
-      and every neighbor in old @neighbors { not neighbor.has_bought_this_week })
+      and every neighbor in old @neighbors { not neighbor.has_shade_this_week })
   claim if succeeds {
     not @flight.is_moored and @flight.power == old @flight.power - 1
   }
@@ -242,7 +242,7 @@ spec fn counts_rejection(
   was_rejected: Bool,
 ) -> Bool {
   before.size == after.size and every at, neighbor in before {
-    after[at].refusals_this_week - neighbor.refusals_this_week
+    after[at].rejections_this_week - neighbor.rejections_this_week
       == if was_rejected and at == Int(village) { 1 } else { 0 }
   }
 }
@@ -293,7 +293,7 @@ pub fn Game.sell(edit self, village: Village, demand: Crowns?) -> Outcome {
   spec before = (old self).neighbor(village)
   spec offered = (old self).grain_price() / 2
   claim if will_talk(before, old @flight.position)
-      and not before.has_bought_this_week
+      and not before.has_shade_this_week
       and before.gain_under((old self).sky()) > 0
       and (demand else offered) <= offered {
     succeeds and result is :struck(deal) and deal.price == (demand else offered)
@@ -306,7 +306,7 @@ pub fn Game.sell(edit self, village: Village, demand: Crowns?) -> Outcome {
     deal.bushels == before.gain_under((old self).sky())
       and @treasury == old @treasury + deal.bushels * deal.price
       and @flight.position == old @flight.position
-      and @neighbor(village).has_bought_this_week
+      and @neighbor(village).has_shade_this_week
   }
 
   // The accounts take what the village really paid, and nothing if there was no deal.
@@ -314,7 +314,7 @@ pub fn Game.sell(edit self, village: Village, demand: Crowns?) -> Outcome {
     == if succeeds and result is :struck(deal) { deal.bushels * deal.price } else { 0 }
 
   claim counts_rejection(old @neighbors, @neighbors, village, succeeds and result is :rejected(_))
-  claim if not will_talk(before, old @flight.position) or before.has_bought_this_week { fails }
+  claim if not will_talk(before, old @flight.position) or before.has_shade_this_week { fails }
   claim if succeeds { @flight.is_moored }
 
   sky = @sky()

@@ -173,8 +173,8 @@ pub spec fn is_settlement(before: Neighbor, payment: Deal, after: Neighbor) -> B
     and after.village == before.village
     and after.farm == before.farm
     and after.uses_basket() == before.uses_basket()
-    and after.has_bought_this_week == before.has_bought_this_week
-    and after.refusals_this_week == before.refusals_this_week
+    and after.has_shade_this_week == before.has_shade_this_week
+    and after.rejections_this_week == before.rejections_this_week
     and (not before.uses_basket()
       or after.goodwill == min(before.goodwill + payment.bushels / 12, 100))
     and after.sold_ahead == before.sold_ahead

@@ -24,8 +24,12 @@ pub fn with_goodwill(village: Village, goodwill: Goodwill) -> Neighbor {
   var neighbor = Neighbor.new(village)
   for _ in 0..100 {
     if neighbor.goodwill == goodwill { return neighbor }
-    if neighbor.goodwill >= goodwill + 3 { neighbor.refuse() } else { neighbor.buy_shade(25, 0) }
+    if neighbor.goodwill >= goodwill + 3 {
+      neighbor.reject_offer()
+    } else {
+      neighbor.buy_shade(25, 0)
+    }
   }
 
-  panic("refusals and sales can reach any goodwill")
+  panic("rejections and sales can reach any goodwill")
 }

@@ -7,12 +7,12 @@ import ./shadow { Position }
 import ./vale { Village }
 import ./weather { Weather }
 
-pub const max_refusals = 2     // After this many in a week, a village walks away from the bargain.
+pub const max_rejections = 2   // After this many in a week, a village walks away from the bargain.
 const forgiving_goodwill = 25  // A village that has been paid in full begins a year with no less.
 const smallest_jump = 5        // In bushels. A year that strays by less isn't remarked on.
 
 // What goodwill is lost and won by.
-const refusal_offense = 3
+const rejection_offense = 3
 const spoiled_bushels_per_point = 6
 const unpaid_bushels_per_point = 20  // This is lost again for each week that they stay unpaid.
 const paid_bushels_per_point = 12
@@ -32,8 +32,8 @@ pub type Neighbor {
   pub readonly farm: Farm,
   pub readonly ledger: Ledger = Ledger.new(),
   pub readonly goodwill: Goodwill = 60,
-  pub readonly refusals_this_week: Int = 0,
-  pub readonly has_bought_this_week: Bool = false,
+  pub readonly rejections_this_week: Int = 0,
+  pub readonly has_shade_this_week: Bool = false,
   pub readonly sold_ahead: Size = 0,  // Bushels of old grain, sold to the kingdom this year.
 }
 
@@ -114,7 +114,7 @@ pub fn Neighbor.compensate(edit self, price: Price, budget: Int) -> Deal {
 
 // `gifted_crowns` is how much less the village pays than it offered to.
 pub fn Neighbor.buy_shade(edit self, saved_bushels: Int, gifted_crowns: Int) {
-  @has_bought_this_week = true
+  @has_shade_this_week = true
   @sway(saved_bushels / saved_bushels_per_point + gifted_crowns / gifted_crowns_per_point)
 }
 
@@ -126,14 +126,14 @@ pub spec fn Neighbor.has_only_sold(self, before: Neighbor, bushels: Int) -> Bool
     and self == Neighbor { ..before, sold_ahead: @sold_ahead }
 }
 
-pub fn Neighbor.is_one_refusal_from_leaving(self) -> Bool { @goodwill <= refusal_offense }
+pub fn Neighbor.is_one_rejection_from_leaving(self) -> Bool { @goodwill <= rejection_offense }
 
-pub fn Neighbor.refuse(edit self) {
+pub fn Neighbor.reject_offer(edit self) {
   // A rejection drives a village from the basket just when that was foretold.
-  claim @uses_basket() == not (old self).is_one_refusal_from_leaving()
+  claim @uses_basket() == not (old self).is_one_rejection_from_leaving()
 
-  @refusals_this_week += 1
-  @sway(-refusal_offense)
+  @rejections_this_week += 1
+  @sway(-rejection_offense)
 }
 
 pub fn Neighbor.pass_week(edit self, sky: Sky) {
@@ -144,7 +144,7 @@ pub fn Neighbor.pass_week(edit self, sky: Sky) {
   claim @ledger == old @ledger
 
   // Talks begin afresh, but not with a village that has left the basket.
-  claim @refusals_this_week == 0 and not @has_bought_this_week and @goodwill <= old @goodwill
+  claim @rejections_this_week == 0 and not @has_shade_this_week and @goodwill <= old @goodwill
 
   // A village takes no offense at a week that spoils nothing, if it's owed nothing before or after.
   claim if (old self).gain_under(sky) >= -1 and ((old self).owed() == 0 or @owed() == 0) {
@@ -160,8 +160,8 @@ pub fn Neighbor.pass_week(edit self, sky: Sky) {
   @farm = @farm.grown(sky.week, sky.weather, sky.kingdom)
   unpaid = min(owed_before, @grievance())
   @sway(-(spoiled / spoiled_bushels_per_point + unpaid / unpaid_bushels_per_point))
-  @refusals_this_week = 0
-  @has_bought_this_week = false
+  @rejections_this_week = 0
+  @has_shade_this_week = false
 }
 
 pub fn Neighbor.after_week(self, sky: Sky) -> Neighbor {

@@ -84,7 +84,7 @@ fn basket(game: Game, neighbor: Neighbor, sky: Sky) -> Text {
   stance = game.stance(neighbor.village)
   var notes = List<Text>()
   if neighbor.grievance() > 0 { notes.push("asks {stance.damages.opening}") }
-  if neighbor.gain_under(sky) > 0 and not neighbor.has_bought_this_week {
+  if neighbor.gain_under(sky) > 0 and not neighbor.has_shade_this_week {
     notes.push("offers {stance.fee.opening}")
   }
 
