@@ -171,7 +171,7 @@ granary and the harvest. Simple rulers test the balance on a few seeds, so that 
 trading wins. That the treasury never goes below zero is checked as the game runs.
 
 ## Where things are
-In src/, `sun`, `shadow`, `weather`, `crops` and `farm` are nature. `ledger`, `market`, `neighbor`,
+In src/, `sun`, `shadow`, `weather`, `crops` and `farm` are nature. `ledger`, `prices`, `neighbor`,
 `bargain`, `granary` and `harvest` are money, and `outlook` finds the market's totals and figure.
 `game` holds a reign, `play` answers a line, and only `main` reads or prints. `books` is the record
 of a reign that the proofs keep, and isn't in the built game.

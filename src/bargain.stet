@@ -1,6 +1,6 @@
 // The two bargains that are struck by basket: paying for spoiled crops, and selling shade.
-import ./market { Price, Terms }
 import ./neighbor { Deal, Neighbor, Sky, max_rejections }
+import ./prices { Price, Terms }
 import ./shadow { Height, Position }
 
 const rope_length = 7

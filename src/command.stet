@@ -1,7 +1,7 @@
 // Reads the lines that the player types.
 import ./bargain { Crowns }
 import ./granary { Count }
-import ./market { Price }
+import ./prices { Price }
 import ./shadow { Center, Height, Position }
 import ./vale { Square, Village }
 

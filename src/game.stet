@@ -6,9 +6,9 @@ import ./calendar { Week, last_week }
 import ./flight { Flight }
 import ./granary { Count, Stock }
 import ./harvest { Accounts, Households, Summer, cost }
-import ./market { Price, Stance, max_mood }
 import ./neighbor { Neighbor, Sky }
 import ./outlook { Outlook }
+import ./prices { Price, Stance, max_mood }
 import ./shadow { Position }
 import ./vale { Square, Village }
 import ./weather { Weather }
@@ -158,13 +158,13 @@ spec fn market_price(neighbors: [Neighbor]) -> Int {
 pub fn Game.grain_price(self) -> Price {
   claim result == market_price(@neighbors) and result >= 16
 
-  market.grain_price(@neighbors.sum(neighbor => neighbor.farm.wheat_shortage()))
+  prices.grain_price(@neighbors.sum(neighbor => neighbor.farm.wheat_shortage()))
 }
 
 pub fn Game.stance(self, village: Village) -> Stance {
   // Moods take the seed's negative streams, since the weather has the positive ones.
   var rng = random.stream(@seed, -((@year * last_week + @week) * Village.all.size + Int(village)))
-  market.stance(village, @grain_price(), @neighbor(village).goodwill, rng.between(0, max_mood))
+  prices.stance(village, @grain_price(), @neighbor(village).goodwill, rng.between(0, max_mood))
 }
 
 // The villages as this week will leave them, with the kingdom where it is now.

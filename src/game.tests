@@ -56,7 +56,7 @@ test "a village's limits come from its own character and goodwill, and a mood th
     expect game.stance(village) == stance
 
     moods = List.filled_by(16, mood => mood).filter(mood => {
-      market.stance(village, game.grain_price(), game.neighbor(village).goodwill, mood) == stance
+      prices.stance(village, game.grain_price(), game.neighbor(village).goodwill, mood) == stance
     })
 
     expect not moods.is_empty()

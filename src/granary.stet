@@ -1,7 +1,7 @@
 // The grain that the kingdom carries, and what it costs to buy it ahead of the harvest.
 import ./bargain { Crowns, silence, will_talk }
-import ./market { Price }
 import ./neighbor { Neighbor }
+import ./prices { Price }
 import ./shadow { Position }
 
 pub const capacity = 400
@@ -15,7 +15,7 @@ pub type Refusal = short_of_room(room: Stock) | short_of_crowns(cost: Int, held:
 // What a village asks for one bushel, once `earlier` more have been added to what it has sold.
 pub fn bushel_price(neighbor: Neighbor, grain_price: Price, earlier: Size = 0) -> Price {
   markup = (neighbor.sold_ahead + earlier) / bushels_per_markup
-  market.selling_price(grain_price, neighbor.goodwill) + markup
+  prices.selling_price(grain_price, neighbor.goodwill) + markup
 }
 
 // Each bushel costs the village's harvest price, and 1 for every full 10 that were sold before it.

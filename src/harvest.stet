@@ -1,8 +1,8 @@
 // The year's reckoning. Rents come in, claims are paid, and what's left goes to buy bread.
 import ./bargain { Crowns }
 import ./granary { Stock }
-import ./market { Price }
 import ./neighbor { Deal, Neighbor }
+import ./prices { Price }
 
 pub const bushels_per_household = 4
 pub const rent_per_household = 80
@@ -215,7 +215,7 @@ fn pay_claims(edit neighbors: List<Neighbor>, price: Price, edit purse: Crowns) 
 fn lot_of(neighbor: Neighbor, grain_price: Price) -> Lot {
   Lot {
     bushels: if neighbor.uses_basket() { neighbor.farm.wheat() / sold_share } else { 0 },
-    price: market.selling_price(grain_price, neighbor.goodwill),
+    price: prices.selling_price(grain_price, neighbor.goodwill),
   }
 }
 

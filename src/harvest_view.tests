@@ -1,7 +1,7 @@
 import ./harvest { Summer }
 import ./helpers { over, over_green_wheat, shaded_nettlebed, with_goodwill }
-import ./market { Goodwill }
 import ./neighbor { Sky }
+import ./prices { Goodwill }
 import ./vale { Village }
 
 fn title(goodwills: [Goodwill], crowns_left: Int, households: Int) -> Text {

@@ -1,6 +1,6 @@
 // Places, skies and villages that several modules' tests share.
-import ./market { Goodwill }
 import ./neighbor { Neighbor, Sky }
+import ./prices { Goodwill }
 import ./shadow { Height, Position }
 import ./vale { Square, Village }
 

@@ -5,7 +5,7 @@ import ./flight { bushels_per_power, climb_cost, power_limit, unmoor_cost, weekl
 import ./game { fewest_households, first_households }
 import ./granary
 import ./harvest { bushels_per_household, rent_per_household }
-import ./market
+import ./prices
 import ./shadow { Cover, open_sky }
 
 fn says(phrase: Str) -> Bool { rules.words().list().join(" ").contains(phrase) }
@@ -48,7 +48,7 @@ test "the rules give the game's numbers for crops" {
 
 test "the rules give the game's numbers for the granary" {
   expect says("It holds {granary.capacity} bushels.")
-  expect says("Grain starts the year at {market.grain_price(0)} and usually ends near 23,")
+  expect says("Grain starts the year at {prices.grain_price(0)} and usually ends near 23,")
   expect says("plus 1 for every full {granary.bushels_per_markup} that it has sold you this year.")
 }
 

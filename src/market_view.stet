@@ -3,9 +3,9 @@ import unicode
 import ./bargain
 import ./game { Game }
 import ./granary
-import ./market { plenty_price }
 import ./neighbor { Neighbor }
 import ./outlook { Outlook }
+import ./prices { plenty_price }
 
 pub fn page(game: Game) -> Text {
   var rows: List<List<Text>> = [["Village", "Sold you this year", "Next bushel"]]

@@ -2,7 +2,7 @@
 import ./calendar { Week }
 import ./farm { Farm }
 import ./ledger { Ledger }
-import ./market { Goodwill, Price }
+import ./prices { Goodwill, Price }
 import ./shadow { Position }
 import ./vale { Village }
 import ./weather { Weather }

@@ -1,8 +1,8 @@
-// How much grain a harvest would offer, and how dear it can get before anyone goes hungry. Each
-// answer comes from a real reckoning, so that it goes by all of the harvest's rules.
+// The figures for the `market` order: how much grain a harvest would offer, and how dear it can get
+// before anyone goes hungry. They come from real reckonings, and so follow all the harvest's rules.
 import ./harvest { Households, Summer, bushels_per_household, cost }
-import ./market { Price, plenty_price }
 import ./neighbor { Deal, Neighbor }
+import ./prices { Price, plenty_price }
 
 // `needed` is the bushels that the households need beyond the granary.
 pub data Outlook { for_sale: Int, needed: Int, highest_price: Price? }

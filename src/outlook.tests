@@ -1,5 +1,5 @@
 import ./helpers { with_goodwill }
-import ./market { Goodwill }
+import ./prices { Goodwill }
 import ./vale { Village }
 
 fn figure(goodwill: Goodwill, crowns: Int, stock: Int) -> Price? {

@@ -20,7 +20,7 @@ pub table Village | title: Str  | letter: u8 | home: Square {
 pub type Ground = field(Village, Crop) | houses | water | moor
 
 // A village's capital letter is its wheat, and its small letter is its pasture.
-const survey: List<Text> = [
+const layout: List<Text> = [
   "NNNnnnQQQQqqq",
   "NN@nnnQQQ@qqq",
   "NNNNnn^QQQQqq",
@@ -33,7 +33,7 @@ const survey: List<Text> = [
 ]
 
 pub fn Square.ground(self) -> Ground {
-  mark = survey[@row][@column]
+  mark = layout[@row][@column]
   for village in Village.all {
     if mark == village.letter { return :field(village, :wheat) }
     if mark == village.letter.lower_ascii() { return :field(village, :pasture) }
@@ -43,7 +43,7 @@ pub fn Square.ground(self) -> Ground {
     '@' => :houses
     '~' => :water
     '^' => :moor
-    else => panic("the survey has an unknown mark")
+    else => panic("the layout has an unknown mark")
   }
 }
 
