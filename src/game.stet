@@ -20,6 +20,10 @@ const over_the_mere = Position { center: Square { column: 4, row: 6 }, height: 2
 
 pub type Years = Int where it >= 1
 
+// Summer is the twenty weeks of play. Winter lasts from the harvest until spring, and has the
+// harvest's accounts.
+pub type Season = summer | winter(Accounts)
+
 pub type Game {
   pub readonly seed: Int,
   pub readonly treasury: Crowns = first_treasury,
@@ -31,8 +35,8 @@ pub type Game {
   pub readonly week: Week = 1,
   pub readonly year_weather: List<Weather>,
   pub readonly flight: Flight,
-  pub readonly neighbors: List<Neighbor>,   // In the order of Village.all.
-  pub readonly accounts: Accounts? = none,  // These are here from harvest until spring.
+  pub readonly neighbors: List<Neighbor>,  // In the order of Village.all.
+  pub readonly season: Season = :summer,
   books: ProofOnly<Books> = proof_only(Books.blank(Village.all.size)),
 }
   claim @neighbors.size == @books.tallies.size == Village.all.size
@@ -50,7 +54,7 @@ pub type Game {
   claim @treasury == first_treasury + @books.balance()
 
   // Every crown that came or went this year is in this year's accounts, once.
-  claim if @accounts is some(accounts) {
+  claim if @season is :winter(accounts) {
     accounts.summer == @summer and accounts.adds_up()
   } else {
     @treasury == @summer.opening + @summer.shade_sold - @summer.paid_early - @summer.spent_ahead
@@ -60,7 +64,7 @@ pub type Game {
   claim @stock == @books.bushels_bought - @books.bushels_eaten and @stock <= 400
 
   // Every bushel that came or went this year is in this year's accounts, once.
-  claim if @accounts is some(accounts) {
+  claim if @season is :winter(accounts) {
     @stock == @summer.stock() + accounts.purchases.sum(deal => deal.bushels) - @households * 4
   } else {
     @stock == @summer.opening_stock + @summer.bought_ahead
@@ -78,7 +82,7 @@ pub type Game {
   claim every method except [begin_year, buy] { @summer.bought_ahead == old @summer.bought_ahead }
 
   // All winter, things stand as the accounts say, so the harvest's payments reach the spring.
-  claim if @accounts is some(accounts) {
+  claim if @season is :winter(accounts) {
     accounts.neighbors == @neighbors
       and accounts.closing == @treasury
       and min(@summer.stock() + accounts.purchases.sum(deal => deal.bushels), accounts.bread_needed)
@@ -91,7 +95,7 @@ pub type Game {
 
   // Shade that has been sold stays where it was sold.
   claim every neighbor in @neighbors {
-    if neighbor.has_shade_this_week { @flight.is_moored and @accounts is none }
+    if neighbor.has_shade_this_week { @flight.is_moored and @season is :summer }
   }
 
   claim every method {
@@ -175,7 +179,7 @@ fn Game.neighbors_at_weeks_end(self) -> List<Neighbor> {
 
 // How a harvest would go if it were held when this week ends.
 pub fn Game.outlook(self) -> Outlook {
-  require @accounts is none and not @is_deserted()
+  require @season is :summer and not @is_deserted()
 
   spec sellers = @neighbors_at_weeks_end()
   claim result.for_sale == harvest.on_offer(sellers) and result.needed == @households * 4 - @stock
@@ -200,7 +204,7 @@ pub fn Game.has_sold_shade(self) -> Bool {
 }
 
 pub fn Game.fly(edit self, target: Position) {
-  proved require @accounts is none
+  proved require @season is :summer
 
   spec cost = (old @flight).cost_to(target)
   claim succeeds == (not old @flight.is_moored and cost <= old @flight.power)
@@ -216,7 +220,7 @@ pub fn Game.fly(edit self, target: Position) {
 }
 
 pub fn Game.unmoor(edit self) {
-  proved require @accounts is none
+  proved require @season is :summer
 
   // The basket comes up whenever there's power to haul it, unless a village has this week's shade.
   claim succeeds
@@ -248,7 +252,7 @@ spec fn counts_rejection(
 }
 
 pub fn Game.pay(edit self, village: Village, offer: Price?) -> Outcome {
-  proved require @accounts is none
+  proved require @season is :summer
 
   // A village accepts its own terms, which are the market price, and never takes more.
   spec before = (old self).neighbor(village)
@@ -287,7 +291,7 @@ pub fn Game.pay(edit self, village: Village, offer: Price?) -> Outcome {
 }
 
 pub fn Game.sell(edit self, village: Village, demand: Crowns?) -> Outcome {
-  proved require @accounts is none
+  proved require @season is :summer
 
   // A village accepts its own terms of half the market price, and never pays over the whole.
   spec before = (old self).neighbor(village)
@@ -331,7 +335,7 @@ pub fn Game.sell(edit self, village: Village, demand: Crowns?) -> Outcome {
 
 // Returns what the grain cost.
 pub fn Game.buy(edit self, village: Village, count: Count) -> Crowns {
-  proved require @accounts is none
+  proved require @season is :summer
 
   // A village that will talk sells any amount that fits and that the treasury can pay for.
   spec before = (old self).neighbor(village)
@@ -377,7 +381,7 @@ pub fn Game.buy(edit self, village: Village, count: Count) -> Crowns {
 // So it's the same for any number of parts. This is here for its proof, and the game never calls
 // it.
 pub fn splitting_changes_no_cost(game: Game, village: Village, first: Count, then: Count) -> Bool {
-  require game.accounts is none
+  require game.season is :summer
 
   claim result
 
@@ -388,7 +392,7 @@ pub fn splitting_changes_no_cost(game: Game, village: Village, first: Count, the
 }
 
 pub fn Game.end_week(edit self) {
-  require @accounts is none
+  require @season is :summer
 
   // Every farm grows by one week, under the sky that was shown and bargained over.
   spec shown = (old self).sky()
@@ -416,14 +420,14 @@ pub fn Game.end_week(edit self) {
 
   claim @year == old @year and @flight.position == old @flight.position and not @flight.is_moored
   claim if old @week < 20 {
-    @week == old @week + 1 and @accounts is none
+    @week == old @week + 1 and @season is :summer
   } else {
-    @accounts is not none
+    @season is :winter(_)
   }
 
   // The accounts run from the treasury as it was to the treasury as it is.
   spec funds = old @treasury + old @households * 80
-  claim if @accounts is some(accounts) {
+  claim if @season is :winter(accounts) {
     accounts.summer.balance() == old @treasury
       and accounts.summer.balance() + accounts.rents == funds
       and @treasury == funds - cost(accounts.payments) - cost(accounts.purchases)
@@ -436,7 +440,7 @@ pub fn Game.end_week(edit self) {
 
   // The harvest offers just the bushels that the market showed. Everyone eats just when the market
   // had a figure and the price is no higher.
-  claim if @accounts is some(accounts)
+  claim if @season is :winter(accounts)
       and old @households >= 150
       and (old self).outlook() returns told {
     accounts.lots.sum(lot => lot.bushels) == told.for_sale
@@ -445,7 +449,7 @@ pub fn Game.end_week(edit self) {
   }
 
   // Claims are paid at the market price, and one is left unpaid only if the crowns ran out on it.
-  claim if @accounts is some(accounts) {
+  claim if @season is :winter(accounts) {
     accounts.grain_price == market_price(@neighbors)
       and accounts.payments.size == @neighbors.size
       and every at, neighbor in @neighbors {
@@ -461,13 +465,13 @@ pub fn Game.end_week(edit self) {
 }
 
 fn Game.reap(edit self) {
-  proved require @accounts is none and not @flight.is_moored
+  proved require @season is :summer and not @flight.is_moored
 
-  claim @accounts is some(accounts) and accounts.grain_price == market_price(@neighbors)
+  claim @season is :winter(accounts) and accounts.grain_price == market_price(@neighbors)
   claim every at, before in old @neighbors { @neighbors[at].farm == before.farm }
 
   // This is the harvest that the market's figures are about.
-  claim @accounts is some(accounts)
+  claim @season is :winter(accounts)
     and accounts.lots.sum(lot => lot.bushels) == harvest.on_offer(old @neighbors)
   claim (@households == old @households)
     == outlook.feeds_all(old @neighbors, (old self).grain_price(), old @summer, old @households)
@@ -490,7 +494,7 @@ fn Game.reap(edit self) {
   @stock = accounts.bread_left()
   @households = accounts.households_fed()
   @books = proof_only(@books.with_harvest(accounts, @households))
-  @accounts = accounts
+  @season = :winter(accounts)
 }
 
 pub fn Game.is_deserted(self) -> Bool {
@@ -500,19 +504,19 @@ pub fn Game.is_deserted(self) -> Bool {
 }
 
 pub fn Game.is_over(self) -> Bool {
-  @accounts is not none and (@year == @years or @is_deserted())
+  @season is :winter(_) and (@year == @years or @is_deserted())
 }
 
 pub fn Game.begin_year(edit self) {
-  require @accounts is not none
+  require @season is :winter(_)
 
   // The kingdom begins the spring with full power, where it spent the winter.
-  claim @year == old @year + 1 and @week == 1 and @accounts is none
+  claim @year == old @year + 1 and @week == 1 and @season is :summer
   claim @flight.position == old @flight.position and not @flight.is_moored
   claim @flight.power == 8 - @stock / 100
 
   // The new year's accounts open with just what the last year's left.
-  claim old @accounts is some(last_year)
+  claim old @season is :winter(last_year)
     and @summer == Summer {
       opening: last_year.closing,
       shade_sold: 0,
@@ -536,6 +540,6 @@ pub fn Game.begin_year(edit self) {
   @year_weather = weather.for_year(@seed, @year)
   @flight = Flight.new(@flight.position, @stock)
   @summer = Summer { opening: @treasury, opening_stock: @stock }
-  @accounts = none
+  @season = :summer
   for edit neighbor in @neighbors { neighbor.begin_year() }
 }

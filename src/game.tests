@@ -21,7 +21,7 @@ fn visit(edit game: Game, ruler: Ruler, village: Village) {
 fn reign(ruler: Ruler, seed: Int) -> Game {
   var game = Game.new(seed, 3)
   while not game.is_over() {
-    if game.accounts is not none { game.begin_year() }
+    if game.season is :winter(_) { game.begin_year() }
     if ruler != :idle { game.fly(best_place(game)) }
     if ruler is :trader | :haggler | :giver {
       for village in Village.all { visit(edit game, ruler, village) }
@@ -50,7 +50,7 @@ test "a village's limits come from its own character and goodwill, and a mood th
   var game = Game.new(each(1, 2, 3), 1)
   village = each(Village.all)
   var steady_moods = List.filled_by(16, mood => mood)
-  while game.accounts is none {
+  while game.season is :summer {
     stance = game.stance(village)
     game.fly(over("E7", 1 + game.week % 2))
     expect game.stance(village) == stance

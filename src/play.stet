@@ -38,10 +38,10 @@ fn obey(edit game: Game, order: Command) -> Reply {
     identical(game, old game)
   }
 
-  claim if old game.accounts is not none and order is not :next { identical(game, old game) }
+  claim if old game.season is :winter(_) and order is not :next { identical(game, old game) }
 
   // A flight goes where it was told to.
-  claim if succeeds and old game.accounts is none and order is :fly(course) {
+  claim if succeeds and old game.season is :summer and order is :fly(course) {
     game.flight.position == course.from(old game.flight.position)
   }
 
@@ -53,7 +53,7 @@ fn obey(edit game: Game, order: Command) -> Reply {
   claim if order is not :unmoor | :next and old game.flight.is_moored { game.flight.is_moored }
 
   // A bargain is made once, with the village and at the price that the player named.
-  spec is_summer = old game.accounts is none
+  spec is_summer = old game.season is :summer
   claim before Game.pay(_, village, offer) { order == :pay(village, offer) }
   claim before Game.sell(_, village, demand) { order == :sell(village, demand) }
   claim Game.pay.calls.size == if is_summer and order is :pay(_, _) { 1 } else { 0 }
@@ -74,11 +74,11 @@ fn obey(edit game: Game, order: Command) -> Reply {
     :help => "{manual.orders}"
     :rules => "{manual.rules}"
     :quit => "The kingdom drifts away over the hills."
-    :next if game.accounts is not none => {
+    :next if game.season is :winter(_) => {
       game.begin_year()
       week_view.opening(game)
     }
-    _ if game.accounts is not none => "{winter}"
+    _ if game.season is :winter(_) => "{winter}"
     :look(course) => week_view.from(game, course.from(game.flight.position))
     :market => market_view.page(game)
     :survey => week_view.survey(game)
@@ -115,7 +115,7 @@ fn end_week(edit game: Game) -> Text {
 
   var pages =
     on_terms.filter(village => not game.neighbor(village).uses_basket()).map(basket_view.departure)
-  if game.accounts is some(accounts) {
+  if game.season is :winter(accounts) {
     pages.push(harvest_view.page(accounts, game.year))
     pages.push(if game.is_over() { harvest_view.verdict(game) } else { winter })
   } else {

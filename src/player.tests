@@ -25,6 +25,6 @@ pub fn weeks(count: Size) -> Text { List.filled(count, "next").join("; ") }
 
 pub fn wait_for_harvest(edit game: Game) -> Text {
   var text = ""
-  while game.accounts is none { text = say(edit game, "next") }
+  while game.season is :summer { text = say(edit game, "next") }
   text
 }
