@@ -9,10 +9,14 @@ pub const unmoor_cost = 1
 
 pub type Power = Int where 0 <= it <= max_power
 
+// What holds the kingdom in place. The basket can be hauled up, but shade that has been sold or
+// given stays where it is until the week ends.
+pub type Mooring = free | by_basket | by_shade
+
 pub type Flight {
   pub readonly position: Position,
   pub readonly power: Power,
-  pub readonly is_moored: Bool = false,
+  pub readonly mooring: Mooring = :free,
 }
 
 pub type Refusal = short_of_power(needed: Int, held: Power) | moored | not_moored | shade_sold
@@ -23,6 +27,8 @@ pub fn Flight.new(position: Position, cargo: Stock) -> Flight {
   Flight { position, power: power_limit(cargo) }
 }
 
+pub fn Flight.is_moored(self) -> Bool { @mooring != :free }
+
 pub fn Flight.cost_to(self, target: Position) -> Int {
   // No move is free, and none gives power back.
   claim if target == @position { result == 0 } else { result > 0 }
@@ -32,29 +38,33 @@ pub fn Flight.cost_to(self, target: Position) -> Int {
 }
 
 pub fn Flight.fly(edit self, target: Position) {
-  claim succeeds == (not old @is_moored and (old self).cost_to(target) <= old @power)
+  claim succeeds == (old @mooring == :free and (old self).cost_to(target) <= old @power)
   claim if succeeds {
     @position == target and @power == old @power - (old self).cost_to(target)
   }
 
   claim if fails { self == old self }
 
-  if @is_moored { fail Refusal.moored }
+  if @mooring == :by_shade { fail Refusal.shade_sold }
+  if @mooring == :by_basket { fail Refusal.moored }
   cost = @cost_to(target)
   if cost > @power { fail Refusal.short_of_power(cost, @power) }
   @power -= cost
   @position = target
 }
 
-pub fn Flight.moor(edit self) { @is_moored = true }
+pub fn Flight.moor(edit self) {
+  if @mooring == :free { @mooring = :by_basket }
+}
 
-// A sale keeps the basket down, so that shade that has been sold can't be taken elsewhere.
-pub fn Flight.unmoor(edit self, has_sold_shade: Bool) {
-  if not @is_moored { fail Refusal.not_moored }
+pub fn Flight.hold_shade(edit self) { @mooring = :by_shade }
+
+pub fn Flight.unmoor(edit self) {
+  if @mooring == :free { fail Refusal.not_moored }
   if unmoor_cost > @power { fail Refusal.short_of_power(unmoor_cost, @power) }
-  if has_sold_shade { fail Refusal.shade_sold }
+  if @mooring == :by_shade { fail Refusal.shade_sold }
   @power -= unmoor_cost
-  @is_moored = false
+  @mooring = :free
 }
 
 // Power that can't be stored with this much grain aboard is lost.
@@ -69,6 +79,6 @@ pub table weekly_power(height: Height) -> Power {
 }
 
 pub fn Flight.pass_week(edit self, cargo: Stock) {
-  @is_moored = false
+  @mooring = :free
   @power = min(@power + weekly_power(@position.height), power_limit(cargo))
 }

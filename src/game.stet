@@ -93,9 +93,11 @@ pub type Game {
   // Each year has its own weather, which nothing that the player does can change.
   claim @year_weather == weather.for_year(@seed, @year)
 
-  // Shade that has been sold stays where it was sold.
+  // Shade that has been sold or given stays where it is, and nothing else holds the kingdom so.
+  claim (@flight.mooring == :by_shade)
+    == any neighbor in @neighbors { neighbor.has_shade_this_week }
   claim every neighbor in @neighbors {
-    if neighbor.has_shade_this_week { @flight.is_moored and @season is :summer }
+    if neighbor.has_shade_this_week { @flight.is_moored() and @season is :summer }
   }
 
   claim every method {
@@ -198,16 +200,11 @@ pub fn Game.outlook(self) -> Outlook {
   outlook.of(@neighbors_at_weeks_end(), @summer, @households)
 }
 
-// Whether any village has this week's shade. A gift is a sale at no price.
-pub fn Game.has_sold_shade(self) -> Bool {
-  @neighbors.any(neighbor => neighbor.has_shade_this_week)
-}
-
 pub fn Game.fly(edit self, target: Position) {
   proved require @season is :summer
 
   spec cost = (old @flight).cost_to(target)
-  claim succeeds == (not old @flight.is_moored and cost <= old @flight.power)
+  claim succeeds == (not (old @flight).is_moored() and cost <= old @flight.power)
   claim if succeeds {
     @flight.position == target and @flight.power == old @flight.power - cost
   }
@@ -215,7 +212,6 @@ pub fn Game.fly(edit self, target: Position) {
   // Flying elsewhere draws no new secret limits.
   claim every village: Village { @stance(village) == (old self).stance(village) }
 
-  if @has_sold_shade() { fail flight.Refusal.shade_sold }
   @flight.fly(target)
 }
 
@@ -224,18 +220,18 @@ pub fn Game.unmoor(edit self) {
 
   // The basket comes up whenever there's power to haul it, unless a village has this week's shade.
   claim succeeds
-    == (old @flight.is_moored
+    == ((old @flight).is_moored()
       and old @flight.power >= 1
       and every neighbor in old @neighbors { not neighbor.has_shade_this_week })
   claim if succeeds {
-    not @flight.is_moored and @flight.power == old @flight.power - 1
+    not @flight.is_moored() and @flight.power == old @flight.power - 1
   }
 
   // No crown or bushel moves, no time passes, and no village minds or forgets anything.
   claim identical(self, Game { ..old self, flight: @flight })
   claim every village: Village { @stance(village) == (old self).stance(village) }
 
-  @flight.unmoor(@has_sold_shade())
+  @flight.unmoor()
 }
 
 // The village counts the offer if it rejected it, and no other count changes.
@@ -276,7 +272,7 @@ pub fn Game.pay(edit self, village: Village, offer: Price?) -> Outcome {
 
   claim counts_rejection(old @neighbors, @neighbors, village, succeeds and result is :rejected(_))
   claim if not will_talk(before, old @flight.position) { fails }
-  claim if succeeds { @flight.is_moored }
+  claim if succeeds { @flight.is_moored() }
 
   sky = @sky()
   terms = @stance(village).damages
@@ -319,12 +315,13 @@ pub fn Game.sell(edit self, village: Village, demand: Crowns?) -> Outcome {
 
   claim counts_rejection(old @neighbors, @neighbors, village, succeeds and result is :rejected(_))
   claim if not will_talk(before, old @flight.position) or before.has_shade_this_week { fails }
-  claim if succeeds { @flight.is_moored }
+  claim if succeeds { @flight.is_moored() }
 
   sky = @sky()
   terms = @stance(village).fee
   outcome = bargain.sell(edit @neighbors[Int(village)], edit @treasury, sky, terms, demand)
   if outcome is :struck(deal) {
+    @flight.hold_shade()
     @summer.shade_sold += deal.crowns()
     @books = proof_only(@books.with_sale(deal))
   }
@@ -355,7 +352,7 @@ pub fn Game.buy(edit self, village: Village, count: Count) -> Crowns {
   // It moors the kingdom, and takes only the power that can no longer be stored.
   claim @flight.position == old @flight.position
   claim if succeeds {
-    @flight.is_moored and @flight.power == min(old @flight.power, 8 - @stock / 100)
+    @flight.is_moored() and @flight.power == min(old @flight.power, 8 - @stock / 100)
   }
 
   // Crops, claims, goodwill and the market price are as they were.
@@ -418,7 +415,7 @@ pub fn Game.end_week(edit self) {
     }
   }
 
-  claim @year == old @year and @flight.position == old @flight.position and not @flight.is_moored
+  claim @year == old @year and @flight.position == old @flight.position and not @flight.is_moored()
   claim if old @week < 20 {
     @week == old @week + 1 and @season is :summer
   } else {
@@ -465,7 +462,7 @@ pub fn Game.end_week(edit self) {
 }
 
 fn Game.reap(edit self) {
-  proved require @season is :summer and not @flight.is_moored
+  proved require @season is :summer and not @flight.is_moored()
 
   claim @season is :winter(accounts) and accounts.grain_price == market_price(@neighbors)
   claim every at, before in old @neighbors { @neighbors[at].farm == before.farm }
@@ -512,7 +509,7 @@ pub fn Game.begin_year(edit self) {
 
   // The kingdom begins the spring with full power, where it spent the winter.
   claim @year == old @year + 1 and @week == 1 and @season is :summer
-  claim @flight.position == old @flight.position and not @flight.is_moored
+  claim @flight.position == old @flight.position and not @flight.is_moored()
   claim @flight.power == 8 - @stock / 100
 
   // The new year's accounts open with just what the last year's left.

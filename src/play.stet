@@ -46,11 +46,13 @@ fn obey(edit game: Game, order: Command) -> Reply {
   }
 
   // Only `fly` moves the kingdom, and only `unmoor` and `next` unmoor it.
-  claim if order is not :fly(_) or old game.flight.is_moored {
+  claim if order is not :fly(_) or (old game.flight).is_moored() {
     game.flight.position == old game.flight.position
   }
 
-  claim if order is not :unmoor | :next and old game.flight.is_moored { game.flight.is_moored }
+  claim if order is not :unmoor | :next and (old game.flight).is_moored() {
+    game.flight.is_moored()
+  }
 
   // A bargain is made once, with the village and at the price that the player named.
   spec is_summer = old game.season is :summer

@@ -95,8 +95,8 @@ fn status(game: Game, kingdom: Position) -> Text {
   place = "{kingdom.center.label()} at height {kingdom.height}"
   power = game.flight.power
   if kingdom != game.flight.position {
-    if game.flight.is_moored {
-      release = if game.has_sold_shade() { "next week" } else { "you unmoor" }
+    if game.flight.is_moored() {
+      release = if game.flight.mooring == :by_shade { "next week" } else { "you unmoor" }
       return "Only looking from {place}. You're moored until {release}."
     }
 
