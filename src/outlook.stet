@@ -134,8 +134,8 @@ pub proof fn figure_decides(
   require price >= 16 and summer.stock() <= (households - 1) * 4
 
   claim if highest_price(neighbors, summer, households) returns figure
-      and feeds_all(neighbors, price, summer, households) returns is_fed {
-    is_fed == (figure is some(most) and price <= most)
+      and harvest.reckon(neighbors, price, summer, households) returns accounts {
+    accounts.has_bread_for(households) == (figure is some(most) and price <= most)
   }
 
   // The price is compared with the nearest one that the search tried.

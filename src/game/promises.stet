@@ -14,3 +14,43 @@ pub fn splitting_changes_no_cost(game: Game, village: Village, first: Count, the
   in_parts: Int? = some(split.buy(village, first) + split.buy(village, then)) catch _ { none }
   at_once == in_parts
 }
+
+// "This year" moves by just "This week", unless a field is dying. Either way it ends up where it
+// was said to jump, or else within 4 of the two columns' sum.
+pub fn page_foretells_the_year(game: Game, village: Village) -> ProofOnly<Bool> {
+  require game.season is :summer
+
+  claim result
+
+  var next = copy game
+  next.end_week()
+  spec before = game.neighbor(village)
+  spec year = next.neighbor(village).farm.gain()
+  spec sum = before.farm.gain() + before.gain_under(game.sky())
+  spec is_as_told = match before.jump_under(game.sky()) {
+    some(told) => year == told
+    none => -4 <= year - sum <= 4
+  }
+
+  proof_only(is_as_told and (year == sum or before.farm.has_dying_field()))
+}
+
+// The harvest offers just the bushels that the market showed in the last week. Everyone eats just
+// when the market had a figure and the price is no higher.
+pub fn market_foretells_the_harvest(game: Game) -> Bool {
+  require game.season is :summer and game.week == 20 and game.households >= 150
+
+  claim result
+
+  told = game.outlook()
+  var next = copy game
+  next.end_week()
+  :winter(accounts) = next.season else return false
+  is_affordable = told.highest_price is some(most) and accounts.grain_price <= most
+  spec sellers = game.neighbors_at_weeks_end()
+  prove told.highest_price == outlook.highest_price(sellers, game.summer, game.households)
+  prove (next.households == game.households) == accounts.has_bread_for(game.households)
+  proof outlook.figure_decides(sellers, accounts.grain_price, game.summer, game.households)
+  accounts.lots.sum(lot => lot.bushels) == told.for_sale
+    and (next.households == game.households) == is_affordable
+}

@@ -4,20 +4,12 @@ part of game
 pub fn Game.end_week(edit self) {
   require @season is :summer
 
+  claim @is_a_week_after(old self)
+
   // Every farm grows by one week, under the sky that was shown and bargained over.
   spec shown = (old self).sky()
   claim every at, before in old @neighbors {
     @neighbors[at].farm == before.farm.grown(shown.week, shown.weather, shown.kingdom)
-      and (before.farm.has_dying_field()
-        or @neighbors[at].farm.gain() == before.farm.gain() + before.gain_under(shown))
-  }
-
-  // Each village's year ends up where it was said to jump, or else within 4 of its columns' sum.
-  claim every at, before in old @neighbors {
-    match before.jump_under(shown) {
-      some(year) => @neighbors[at].farm.gain() == year
-      none => -4 <= @neighbors[at].farm.gain() - before.farm.gain() - before.gain_under(shown) <= 4
-    }
   }
 
   // A week that spoils nothing and leaves a village owed nothing costs none of its goodwill.
@@ -28,45 +20,17 @@ pub fn Game.end_week(edit self) {
     }
   }
 
-  claim @year == old @year and @flight.position == old @flight.position and not @flight.is_moored()
-  claim if old @week < 20 {
-    @week == old @week + 1 and @season is :summer
-  } else {
-    @season is :winter(_)
-  }
-
-  // The accounts run from the treasury as it was to the treasury as it is.
-  spec funds = old @treasury + old @households * 80
-  claim if @season is :winter(accounts) {
-    accounts.summer.balance() == old @treasury
-      and accounts.summer.balance() + accounts.rents == funds
-      and @treasury == funds - cost(accounts.payments) - cost(accounts.purchases)
-  } else {
-    @treasury == old @treasury and @households == old @households
-  }
-
-  // No household leaves while there's bread aboard that would keep it.
-  claim @households == old @households or (@households < old @households and @stock < 4)
-
-  // The harvest offers just the bushels that the market showed. Everyone eats just when the market
-  // had a figure and the price is no higher.
-  claim if @season is :winter(accounts)
-      and old @households >= 150
-      and (old self).outlook() returns told {
-    accounts.lots.sum(lot => lot.bushels) == told.for_sale
-      and (@households == old @households)
-        == (told.highest_price is some(most) and accounts.grain_price <= most)
-  }
-
-  // Claims are paid at the market price, and one is left unpaid only if the crowns ran out on it.
-  claim if @season is :winter(accounts) {
-    accounts.grain_price == market_price(@neighbors)
-      and accounts.payments.size == @neighbors.size
-      and every at, neighbor in @neighbors {
-        accounts.payments[at].price == accounts.grain_price
-          and (neighbor.owed() == 0
-            or funds - cost(accounts.payments[..at + 1]) < accounts.grain_price)
-      }
+  // Only the harvest moves crowns or households.
+  claim match @season {
+    :summer => @treasury == old @treasury and @households == old @households
+    :winter(accounts) => is_reckoning(
+      accounts,
+      (old self).neighbors_at_weeks_end(),
+      old @summer,
+      old @households,
+    )
+      and @has_reaped(old self, accounts)
+      and @has_paid_claims(accounts)
   }
 
   @neighbors = @neighbors_at_weeks_end()
@@ -74,25 +38,60 @@ pub fn Game.end_week(edit self) {
   if @week < last_week { @week += 1 } else { @reap() }
 }
 
+// The calendar moves on, and the kingdom is free to fly from where it was left.
+spec fn Game.is_a_week_after(self, before: Game) -> Bool {
+  is_next = if before.week < 20 {
+    @week == before.week + 1 and @season is :summer
+  } else {
+    @season is :winter(_)
+  }
+
+  is_next
+    and @year == before.year
+    and @flight.position == before.flight.position
+    and @flight.mooring == :free
+}
+
+// The accounts are those of a harvest among these villages, such as the market's figures are about.
+spec fn is_reckoning(
+  accounts: Accounts,
+  neighbors: List<Neighbor>,
+  summer: Summer,
+  households: Households,
+) -> Bool {
+  harvest.reckon(neighbors, accounts.grain_price, summer, households) returns _
+    and harvest.reckon(neighbors, accounts.grain_price, summer, households) == accounts
+}
+
+// The accounts run from the treasury as it was to the treasury as it is, and no household leaves
+// while there's bread aboard that would keep it.
+spec fn Game.has_reaped(self, before: Game, accounts: Accounts) -> Bool {
+  accounts.summer.balance() == before.treasury
+    and accounts.rents == before.households * 80
+    and @treasury
+      == before.treasury + accounts.rents - cost(accounts.payments) - cost(accounts.purchases)
+    and (@households == before.households or (@households < before.households and @stock < 4))
+}
+
+// Claims are paid at the market price, and one is left unpaid only if the crowns ran out on it.
+spec fn Game.has_paid_claims(self, accounts: Accounts) -> Bool {
+  funds = accounts.summer.balance() + accounts.rents
+  accounts.grain_price == market_price(@neighbors)
+    and accounts.payments.size == @neighbors.size
+    and every at, neighbor in @neighbors {
+      accounts.payments[at].price == accounts.grain_price
+        and (neighbor.owed() == 0
+          or funds - cost(accounts.payments[..at + 1]) < accounts.grain_price)
+    }
+}
+
 fn Game.reap(edit self) {
   proved require @season is :summer and not @flight.is_moored()
 
   claim @season is :winter(accounts) and accounts.grain_price == market_price(@neighbors)
   claim every at, before in old @neighbors { @neighbors[at].farm == before.farm }
-
-  // This is the harvest that the market's figures are about.
   claim @season is :winter(accounts)
-    and accounts.lots.sum(lot => lot.bushels) == harvest.on_offer(old @neighbors)
-  claim (@households == old @households)
-    == outlook.feeds_all(old @neighbors, (old self).grain_price(), old @summer, old @households)
-  claim if old @households >= 150
-      and outlook.highest_price(old @neighbors, old @summer, old @households) returns figure {
-    (@households == old @households) == (figure is some(most) and market_price(@neighbors) <= most)
-  }
-
-  proof if @households >= 150 {
-    outlook.figure_decides(@neighbors, @grain_price(), @summer, @households)
-  }
+    and is_reckoning(accounts, old @neighbors, old @summer, old @households)
 
   accounts = harvest.reckon(@neighbors, @grain_price(), @summer, @households)
   prove accounts.neighbors.map(neighbor => neighbor.farm)
