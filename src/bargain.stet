@@ -52,7 +52,6 @@ pub fn pay(
   terms: Terms,
   offer: Price?,
 ) -> Outcome {
-  claim if not (old neighbor).uses_basket() { fails }
   claim if fails {
     identical(neighbor, old neighbor) and treasury == old treasury
   }
@@ -99,7 +98,6 @@ pub fn sell(
   terms: Terms,
   demand: Crowns?,
 ) -> Outcome {
-  claim if not (old neighbor).uses_basket() or old neighbor.has_shade_this_week { fails }
   claim if fails {
     identical(neighbor, old neighbor) and treasury == old treasury
   }

@@ -143,15 +143,10 @@ pub fn Neighbor.pass_week(edit self, sky: Sky) {
   claim @farm == (old @farm).grown(sky.week, sky.weather, sky.kingdom)
   claim @ledger == old @ledger
 
-  // Talks begin afresh, but not with a village that has left the basket.
-  claim @rejections_this_week == 0 and not @has_shade_this_week and @goodwill <= old @goodwill
+  // Talks begin afresh.
+  claim @rejections_this_week == 0 and not @has_shade_this_week
 
-  // A village takes no offense at a week that spoils nothing, if it's owed nothing before or after.
-  claim if (old self).gain_under(sky) >= -1 and ((old self).owed() == 0 or @owed() == 0) {
-    @goodwill == old @goodwill
-  }
-
-  // It minds what the week spoils, and what it was owed both before the week and after it.
+  // A village minds only what the week spoils, and what it was owed both before it and after.
   spec for_spoiling = max(-(old self).gain_under(sky), 0) / 6
   claim @goodwill == max(old @goodwill - for_spoiling - min((old self).owed(), @owed()) / 20, 0)
 
