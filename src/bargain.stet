@@ -1,4 +1,7 @@
 // The two bargains that are struck by basket: paying for spoiled crops, and selling shade.
+//
+// The claims spell out their own numbers, so that a slip in a constant can't change them too. Here
+// 7 is the rope's length, and 2 the most rejections in a week.
 import ./neighbor { Deal, Neighbor, Sky, max_rejections }
 import ./prices { Price, Terms }
 import ./shadow { Height, Position }

@@ -1,4 +1,8 @@
 // The state of a reign, what always holds of it, and what can be asked of it.
+//
+// The claims spell out their own numbers, so that a slip in a constant can't change them too. Here
+// and in the parts, 16 is the lowest market price, 80 a household's rent, 4 its bushels of bread,
+// 150 the fewest households, 400 the granary's size and 8 the most power.
 part game/orders, game/promises, game/seasons
 
 import random

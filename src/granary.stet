@@ -1,4 +1,7 @@
 // The grain that the kingdom carries, and what it costs to buy it ahead of the harvest.
+//
+// The claims spell out their own numbers, so that a slip in a constant can't change them too. Here
+// 400 is the granary's size.
 import ./bargain { Crowns, silence, will_talk }
 import ./neighbor { Neighbor }
 import ./prices { Price }

@@ -1,4 +1,7 @@
 // The year's reckoning. Rents come in, claims are paid, and what's left goes to buy bread.
+//
+// The claims spell out their own numbers, so that a slip in a constant can't change them too. Here
+// 80 is a household's rent, and 4 its bushels of bread.
 import ./bargain { Crowns }
 import ./granary { Stock }
 import ./neighbor { Deal, Neighbor }

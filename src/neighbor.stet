@@ -1,4 +1,7 @@
 // A village, and how it stands with the kingdom.
+//
+// The claims spell out their own numbers, so that a slip in a constant can't change them too. Here
+// 6 and 20 are the spoiled and the unpaid bushels that cost a point of goodwill.
 import ./calendar { Week }
 import ./farm { Farm }
 import ./ledger { Ledger }

@@ -1,5 +1,8 @@
 // The figures for the `market` order: how much grain a harvest would offer, and how dear it can get
 // before anyone goes hungry. They come from real reckonings, and so follow all the harvest's rules.
+//
+// The claims spell out their own numbers, so that a slip in a constant can't change them too. Here
+// 16 is the lowest market price, and 4 a household's bushels of bread.
 part outlook/lemmas
 
 import ./harvest { Households, Summer, bushels_per_household, cost }
