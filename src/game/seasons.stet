@@ -21,14 +21,10 @@ pub fn Game.end_week(edit self) {
   }
 
   // Only the harvest moves crowns or households.
+  spec sellers = (old self).neighbors_at_weeks_end()
   claim match @season {
     :summer => @treasury == old @treasury and @households == old @households
-    :winter(accounts) => is_reckoning(
-      accounts,
-      (old self).neighbors_at_weeks_end(),
-      old @summer,
-      old @households,
-    )
+    :winter(accounts) => is_reckoning(accounts, sellers, old @summer, old @households)
       and @has_reaped(old self, accounts)
       and @has_paid_claims(accounts)
   }
