@@ -22,16 +22,14 @@ pub fn page_foretells_the_year(game: Game, village: Village) -> ProofOnly<Bool> 
 
   claim result
 
+  before = game.neighbor(village)
+  sum = before.farm.gain() + before.gain_under(game.sky())
+  jump = before.jump_under(game.sky())
   var next = copy game
   next.end_week()
-  spec before = game.neighbor(village)
-  spec year = next.neighbor(village).farm.gain()
-  spec sum = before.farm.gain() + before.gain_under(game.sky())
-  spec is_as_told = match before.jump_under(game.sky()) {
-    some(told) => year == told
-    none => -4 <= year - sum <= 4
-  }
 
+  year = next.neighbor(village).farm.gain()
+  is_as_told = if jump is some(told) { year == told } else { -4 <= year - sum <= 4 }
   proof_only(is_as_told and (year == sum or before.farm.has_dying_field()))
 }
 
@@ -45,6 +43,7 @@ pub fn market_foretells_the_harvest(game: Game) -> Bool {
   told = game.outlook()
   var next = copy game
   next.end_week()
+
   :winter(accounts) = next.season else return false
   is_affordable = told.highest_price is some(most) and accounts.grain_price <= most
   spec sellers = game.neighbors_at_weeks_end()
