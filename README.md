@@ -1,177 +1,183 @@
 # The Kingdom's Shadow Tax
 
-Steer a floating kingdom over the farms that feed it, paying for every field your shadow darkens.
+This is a terminal game in which you steer a floating kingdom over the farms that feed it, and pay
+for every field that your shadow darkens.
 
-Each week you spend power to move and change height, and then haggle with five villages by basket.
-Your shadow lengthens just as the wheat ripens, and no rain falls beneath you. But villages will pay
-for shade on their pasture in a drought, and for shelter from hail. At harvest they make their
-claims, and those that still speak to you sell you bread. Keep your people fed for three years.
+Your kingdom grows nothing, so it buys its bread from five villages below, and bargains with them by
+lowering a basket. Your shadow lengthens just as their wheat ripens, and no rain falls beneath you.
+They claim for every bushel that you cost them. But they'll also pay for shade on their pasture in a
+drought, and for shelter from hail.
 
-## Playing
+## Winning and losing
+You begin with 250 households and 2,000 crowns, and reign for three years of 20 weeks. At each
+harvest, every household pays 80 crowns of rent and needs 4 bushels of grain. The villages' claims
+are paid first, and what's left buys the grain. A household that you can't feed leaves for good.
 
-    stet build
-    tmp/main
-    tmp/main --seed 1 --years 1
+You lose if any harvest leaves you fewer than 150 households. You win if the kingdom is still aloft
+after the last one, and get a title for how well fed, rich and well liked you ended. Rents alone
+seldom pay for both claims and bread, so steer clear of the wheat, and sell your shade.
 
-It reads and prints whole lines. `help` lists the orders, and `rules` gives the numbers. There's no
-saved game, but the same seed and orders replay the same reign. This waits for a drought, flies to
-Yarrow's pasture, sells the shade at 10 crowns a bushel and settles with Nettlebed at 14:
+## Starting a game
+Build the game with `stet build`, and run `tmp/main`. It reads and prints whole lines. Add
+`--years 1` for a shorter reign, or `--seed 1` to fix the weather. There's no saved game, but the
+same seed and orders replay the same reign.
 
-    printf '%s\n' n n n n n n 'fly H5 1' 'sell yarrow 10' 'pay nettlebed 14' | tmp/main --seed 1
+This example waits six weeks for a drought, flies to Yarrow's pasture, sells it the shade at 10
+crowns a bushel, and settles with Nettlebed at 14.
+
+```sh
+stet build
+printf '%s\n' n n n n n n 'fly H5 1' 'sell yarrow 10' 'pay nettlebed 14' |
+  tmp/main --seed 1 | tail -n 27
+```
+
+It prints the week's page, and the two villages' replies.
+
+```text
+   A   B   C   D   E   F   G   H   I   J   K   L   M
+1  N   N   N   n   n   n   Q   Q   Q   Q   q   q   q   | N   wheat, by the
+2  N   N   @   n   n   n   Q   Q   Q   @   q   q   q   |     village's initial
+3  N   N   N   N   n   n.  ^.  Q.  Q.  Q.  Q   q   q   | n   pasture
+4  r   r   r   N   N   Y. [y#][y#][y#] T.  T   T   T   | @   the village
+5  r   r   r   R   Y   Y. [y#][y#][y#] T.  T   T   T   | ~ ^ water, moor
+6  r   @   r   R   ~   ~. [Y.][y:][y.] t.  t   @   T   | [ ] beneath you
+7  R   R   R   ~   ~   ~   Y   @   Y   t   t   t   T   | .   thin shade
+8  R   R   R   ^   ~   ~   Y   Y   Y   t   t   t   T   | :   half shade
+9  R   R   R   ^   ^   ~   Y   Y   ^   ^   ^   ^   ^   | #   deep shade
+
+Village    This week  This year  Grievance  Goodwill  In the basket
+Nettlebed         +2         -3          3        60  asks 16, offers 8 each
+Quarle            -6          0          0        60  -
+Rushby            -2        -30         30        55  asks 16 each
+Thorn              0          0          0        60  -
+Yarrow           +73        -28         28        56  asks 16, offers 8 each
+
+Over H5 at height 1. Power 4/8 (+4 a week). The basket reaches 6 squares.
+Treasury 2,000 crowns. Grain is 16 a bushel. Granary 0/400.
+
+The miller's twins both sign, so that it's legal. Yarrow pays you 730 crowns
+for 73 bushels at 10. Goodwill 58, treasury 2,730.
+
+Widow Crake checks the sum twice, and makes her mark. You pay Nettlebed 42
+crowns for 3 bushels at 14. Goodwill 60, treasury 2,688.
+```
+
+## Reading the page
+The map shows the kingdom in brackets, and its shadow around it. The shadow falls further north the
+higher you fly and the later the summer gets. The table then says how you stand with each village.
+
+- **This week** is the bushels that you'll save (+) or spoil (-) if you end the week here.
+- **This year** is how far the village's harvest is up or down because of you, so far.
+- A **grievance** is the bushels that it has lost by you, and that you haven't paid for.
+- **Goodwill** runs from 0 to 100. A friend gives more ground in a bargain, and sells grain cheaper.
+- **In the basket** are its terms, in crowns a bushel. It asks a price for its grievance, and offers
+  one for what you'll save it this week.
+
+## Giving orders
+Each week you fly, bargain, and then let the week pass. A village's initial will do for its name.
+
+| Order | What it does |
+|-|-|
+| `look F4 3` | Shows the week from over F4 at height 3, without going there. |
+| `fly F4 3` | Goes there. A square or a level down takes 1 power, and a level up takes 2. |
+| `pay T 14` | Offers Thorn 14 crowns for each bushel of its grievance. |
+| `sell T 11` | Asks Thorn 11 crowns for each bushel that you save it this week. |
+| `give T` | Lets Thorn have this week's shade for nothing. |
+| `buy Y 25` | Buys 25 bushels of Yarrow's old grain for your granary. |
+| `unmoor` | Hauls up the basket for 1 power, so that you can fly on. |
+| `market` | Shows what old grain costs, and how dear a harvest you could afford. |
+| `survey` | Shows the soil, and each harvest with and without you. |
+| `next`, or `n` | Lets the week pass, and brings back some power. |
+| `help`, `rules`, `quit` | Lists the orders, gives the game's numbers, or ends the game. |
+
+### Bargains and goodwill
+Leave the price out of `pay` or `sell` to take the village's own terms. If you haggle, it may reject
+your offer, and two rejected offers end its talks for the week.
+
+Deals and gifts win goodwill, while spoiled crops, unpaid grievances and rejected offers cost it.
+At 0 a village leaves the basket, and won't bargain or sell you grain for the rest of the year.
+After a first rejected offer, you're warned if another would make it leave.
 
 ### Flying on
-An offer or a purchase moors you for the week. `unmoor`, or `u`, hauls up the basket for 1 power, so
-that you can fly again at the usual cost, until your next offer or purchase. You can do it more than
-once a week. No time passes, and the crops grow under the place where you end the week. Villages
-don't mind, and don't forget: two rejected offers end a village's talks for the week, wherever you
-made them from.
+An offer or a purchase moors you until next week, or until you `unmoor`, which you can do more than
+once a week. Once you've sold or given shade you can't unmoor that week, since the village is
+counting on it. So settle grievances and buy grain first, and sell shade last.
 
-Once you've sold or given shade, you can't unmoor that week, since the village is counting on it.
-So settle grievances and buy grain first, and sell shade last.
+### The granary and the market
+Grain starts each year at 16 crowns a bushel and usually ends near 23, so it can pay to buy ahead.
+A bushel costs what its village would charge at harvest, at today's market price and goodwill, plus
+1 for every full 10 that it has sold you this year. There's no haggling, and it's all or nothing.
+The granary holds 400 bushels, but each full 100 takes 1 from the 8 power that you can store. At
+harvest the granary is eaten first, and only the rest is bought.
 
-### Goodwill
-Spoiled crops, unpaid grievances and rejected offers cost goodwill. At 0 a village leaves the
-basket, and sells you none of this year's grain. Each week counts the smaller of the grievance just
-before it passes and just after, so a loss that you make good costs nothing more. After a first
-rejected offer, you're warned if another would make the village leave.
+`market` looks at a harvest held when this week ends, with the kingdom where it is now. It gives the
+bushels for sale, those that you need beyond the granary, and the highest market price at which
+everyone would eat. A village sells at most half its wheat, so a bad year can leave too little,
+however rich you are. `market` can't see later weeks, so a good total in spring promises nothing.
 
 ### Dying fields
-When a week passes, a village's "This year" usually moves by just "This week". But once a field is
-dying, the weather can move it too. If it will end the week 5 or more from the sum of the two
-columns, a line under the table says where it will stand, for the place shown:
+When a week passes, "This year" usually moves by just "This week". But once a field is dying, which
+means that it has under 17 bushels left with you or without you, the weather can move it too. If it
+will end the week 5 or more from the sum of the two columns, a line under the table says so.
 
     Yarrow has a dying field, so its year will stand at -66 after this week.
 
-### The granary
-Grain starts each year at 16 and usually ends near 23. `buy Y 25` buys 25 bushels of Yarrow's old
-grain ahead of that, for a granary that holds 400. Each costs what Yarrow would charge at harvest,
-at today's market price and goodwill, plus 1 for every full 10 that it has sold you this year.
-There's no haggling, it's all or nothing, and a purchase moors you. Each full 100 bushels aboard
-lowers the power that you can store by 1.
-
-At harvest, rents and claims come first. The granary then counts toward the bread, and only the rest
-is bought. Bushels too few to keep another household stay aboard for next year.
-
-### The market
-`market` lists what each village has sold you and asks next, at today's prices. It then looks at a
-harvest held when this week ends, with the kingdom where it is now, so it counts this week's
-weather, shade and lost goodwill. It gives the bushels for sale, those that you need beyond the
-granary, and the highest market price at which everyone would eat.
-
-Grain can run out. A village sells at most half its wheat, and a bad year can leave too little,
-however rich you are. `market` then says that some will go hungry at any price. It can't see later
-weeks, so a good total in spring promises nothing.
-
 ## What's proved
-The proofs cover the rules below. Reading your orders, printing the replies and choosing which
-reason a refusal gives are only tested, and no proof rules out a crash.
+`stet prove` proves these rules of the game's own numbers, for any seed and any orders. No proof
+covers the printed text, or rules out a crash.
 
-**Shade and rain**
-- A square's shade is the share of it that can't see the sun past the kingdom, in the morning, at
-  noon and in the afternoon. The shadow has the same shape wherever you fly at one height, and none
-  of it falls to your south. Where the sun stands in each week is only tested.
-- A field in the nine squares beneath the kingdom gets no rain, and every other field gets it all.
-- In a fair week, shade spoils ripening wheat that has enough moisture for the week. In a drought it
-  saves some of a pasture, unless that's lost either way. How much is only tested.
+- A square's shade is the share of it that can't see the sun past the kingdom. Rain is kept from the
+  fields in the nine squares beneath the kingdom, and from no others.
+- A village claims just what its harvest falls short of the one that it would have had without you,
+  from the same sowing and under the same weather. No lost bushel is ever paid for twice.
+- "This week" is what your being there does to the crops, give or take a bushel and a loosely
+  bounded allowance for soil that you left damper or drier. "This year" ends the week where a dying
+  field's line says, or with no line within 4 of the two columns' sum.
+- A week that spoils nothing and leaves a village owed nothing costs none of its goodwill.
+- A village never takes more for its grievance than it asked. It buys shade at most once a week, for
+  just the bushels under "This week", and the kingdom then can't move until the week ends.
+- Two rejected offers end a village's talks for the week, however you unmoor and fly. A village that
+  has left the basket strikes no bargain and sells no grain.
+- Each year's accounts open with what the last year's left, and count every crown once. The granary
+  holds all that you've bought less all that's been eaten, and never more than 400.
+- Two purchases in a row from one village cost just what one of their total does.
+- The harvest pays claims before bread, and buys the cheapest grain first. Nobody goes hungry while
+  there's grain for sale that you can still afford.
+- If `next` follows `market` in week 20, the harvest offers just the bushels that the market gave.
+  Everyone eats exactly when it named a price, and the market price is no higher.
+- Unmooring takes exactly 1 power, and moves no crown or bushel. Looking changes nothing, and nor
+  does an order that's understood but can't be obeyed.
 
-**Claims**
-- A village's claim is its harvest without the kingdom less its real one, or nothing if it gained.
-  Both grow from the same sowing under the same weather, and a farm that you never cover loses
-  nothing by you. That each village farms just its own fields on the map is only tested.
-- No lost bushel is paid for twice, in a reign of any length. No payment, added to all the earlier
-  ones, is for more bushels than the village had lost by then. No payment or claim is forgotten
-  between summer, harvest and the next spring. A loss may still be made good after you've paid.
-- At harvest, claims are paid at the market price and before bread. If the treasury and the rents
-  can meet them all, none is left unpaid.
+## What's only tested
+`stet test --scripts` runs the tests, which are all that covers the following.
 
-**Bargains**
-- A village that's in reach and still talking accepts its own terms, if there's something to
-  bargain over and you can afford a bushel. It never takes more than it asked.
-- A village buys shade at most once a week, and pays for just the bushels under "This week". After a
-  sale or a gift, the kingdom can't unmoor or move until the week ends.
-- A village counts every offer that it rejects, and forgets none until the week ends, however you
-  unmoor and fly. After two it strikes no bargain and sells no old grain.
-- Neither unmooring nor flying changes a village's secret limits, which are how far it will haggle.
-  That your offers are judged by those limits is only tested.
-- "This week" is what you do to the crops, and not what the weather does, to within a bushel. It
-  also counts soil that you left damper or drier in earlier weeks, which can outweigh your shade.
-  Only a loose bound on that part is proved, and its exact amount is only tested.
-- When the week passes, "This year" moves by just "This week", unless one of the village's fields is
-  dying (it has under 17 bushels left, or would have without you). Then the weather alone can raise
-  a grievance by dozens of bushels, even in a week when you save some.
-- Either way, "This year" ends the week where the dying field's line said, or with no line within 4
-  of the two columns' sum. A village gets a line only if it has a dying field, and will be 5 or more
-  out.
-- A village that has left the basket strikes no bargain and sells no grain, and doesn't come back
-  before spring. It does come back then if it has been paid in full.
+- The reading of orders, the printed pages and warnings, the reason that a refusal gives and the
+  closing titles are tested on examples, including the one on this page.
+- So are the map, each village's fields, the weather, the villages' secret limits in a bargain, what
+  a flight costs and how much power comes back.
+- The sun's path, and how much shade, drought and hail do to a field, are compared with a separate
+  model.
+- An auditor follows whole reigns, and checks what's printed against that model and its own books.
+  It takes only the map and each year's weather from the game.
+- Simple rulers test the balance on a few seeds, where idling loses and trading wins.
 
-**Goodwill**
-- A week costs a village 1 goodwill for every full 6 bushels spoiled under "This week", and 1 for
-  every full 20 of the smaller of its grievance just before the week passes and just after.
-- So a week that spoils nothing and leaves a village owed nothing costs none of its goodwill.
-  Week 20 passes before the harvest pays any claim.
-
-**The treasury**
-- Every crown that came or went in a year is in that year's accounts, once. The treasury in spring,
-  plus shade sold and rents, less claims paid early, grain bought ahead, and the harvest's claims
-  and grain, is what you have left. A bargain is entered at the price really paid, and an offer that
-  isn't taken adds nothing.
-- The first year's accounts open with 2,000 crowns, and each later year's with just what the last
-  year's left.
-- At harvest, a village sells at most half its wheat, at a price that goes by the market and its
-  goodwill. You buy no more than your households need beyond the granary. Nobody goes hungry while
-  there's grain for sale that you could afford.
-- The cheapest grain is bought first, and villages with the same price are bought from in the order
-  that they're listed. That the list is alphabetical is only tested.
-
-**The granary**
-- No bread appears or vanishes. The granary always holds all that you've bought in the reign less
-  all that's been eaten, and never more than 400. Each household that stays eats 4 bushels, and none
-  leaves while there's enough aboard to keep it.
-- You can buy old grain just when the village is in reach and still talking, the grain fits and you
-  can afford it. It costs what "Playing" says above.
-- A purchase moors you, and changes no crop, claim, goodwill or market price.
-- Two purchases in a row from one village cost just what one of their total does, and are allowed
-  just when it is. So however you split a purchase, it costs the same.
-- You never hold more power than 8, less 1 for each full 100 bushels, and a purchase takes only
-  what's above that. How much comes back each week is only tested.
-
-**The market**
-- At the figure in `market`, a harvest at the end of this week would feed everyone, and at one crown
-  more it wouldn't. Any lower price feeds everyone, and no higher one does. With no figure, some
-  would go hungry even at 16.
-- The total for sale is half the wheat of each village that this week will leave in the basket, and
-  the total needed is 4 bushels a household, less the granary. When less is for sale than is needed,
-  some would go hungry at any price.
-- If `next` follows `market` in week 20, the harvest offers just the bushels shown, and everyone
-  eats exactly when there was a figure and the market price is no higher.
-
-**Flying and time**
-- A flight takes its cost in power, and before harvest is refused only if you lack that or are
-  moored. No move is free. Its exact cost is only tested, and so is that `fly` always tries the one
-  flight that you asked for.
-- Hauling up the basket takes exactly 1 power and unmoors you. It changes nothing else, so no crown
-  or bushel moves and no time passes. Before harvest it's refused only if you aren't moored, have no
-  power, or have sold or given shade that week.
-- Looking changes nothing, and nor does an order that can't be obeyed.
-- Each week grows every farm once, with that week's weather and the kingdom where you left it.
-- Each year's weather is drawn from the seed and that year, whatever you do. Each spring finds the
-  kingdom where it wintered, with full power.
-
-## What's only tested or checked
-A separate model checks the sun's path, every square's shade from every place in every week, and
-what shade, rain and hail do to a field. An auditor plays whole reigns, and checks the printed
-forecasts, previews, surveys, markets, terms, receipts, accounts and verdict against that model and
-its own calendar, prices, goodwill and books. It takes the map and each year's weather from the
-game.
-
-Other tests cover the map and the weather, the reading of orders, the villages' secret limits, the
-warning before a last offer, the closing titles, and the rules page's figures for power, crops, the
-granary and the harvest. Simple rulers test the balance on a few seeds, so that idling loses and
-trading wins. That the treasury never goes below zero is checked as the game runs.
+That the treasury never goes below zero is checked as the game runs.
 
 ## Where things are
-In src/, `sun`, `shadow`, `weather`, `crops` and `farm` are nature. `ledger`, `prices`, `neighbor`,
-`bargain`, `granary` and `harvest` are money, and `outlook` finds the market's totals and figure.
-`game` holds a reign, `play` answers a line, and only `main` reads or prints. `books` is the record
-of a reign that the proofs keep, and isn't in the built game.
+NOTES.md has the rules that must always hold, and the finer ones that this page leaves out. The code
+is in src/.
+
+- `vale`, `calendar`, `sun`, `shadow`, `weather`, `crops` and `farm` are nature, and `flight` moves
+  the kingdom through it.
+- `ledger`, `prices`, `neighbor`, `bargain`, `granary` and `harvest` are money, and `outlook` finds
+  the figures for the `market` order.
+- `game` holds a reign. Its parts in game/ have the orders, the passing of time, and the promises
+  that are proved of one order after another. `books` is a record that only the proofs keep.
+- `command` reads a line, `play` answers it, the views word the pages, and only `main` reads or
+  prints.
+- A module's tests are beside it. Those in play/ type orders at the whole game, with a file for each
+  subject, and the auditor is in audit/.
+
+The spec functions, `books`, `nature_model` and the auditor repeat the game's arithmetic on purpose,
+and the claims spell out numbers such as 16 and 400 that the code has constants for. Keep them
+apart, so that one slip can't change both the code and its check.

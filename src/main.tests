@@ -1,6 +1,8 @@
 import server/scenarios { becomes_true, run_command, start_command }
 import ./pages { unwrapped }
 
+const readme: [u8] = embed "../README.md"
+
 fn with_game(scene: fn()) { scenarios.run(main, autostart: false, scene) }
 
 test "each line is answered before the next is read" with scenarios {
@@ -26,7 +28,10 @@ test "nonsense is answered, and the game goes on until the input ends" with scen
 test "the README's example plays as it says, in a reign of three years" with scenarios {
   with_game(() => {
     orders = "n\n".repeat(6) + "fly H5 1\nsell yarrow 10\npay nettlebed 14\n"
-    printed = unwrapped(run_command("--seed 1", input: orders).stdout)
+    stdout = run_command("--seed 1", input: orders).stdout
+    expect readme.contains("```text\n{stdout.lines().last_items(27).join("\n")}```")
+
+    printed = unwrapped(stdout)
     expect printed.contains("Year 1 of 3: June, week 7 of 20 == Weather: drought.")
     expect printed.contains("Yarrow pays you 730 crowns for 73 bushels at 10.")
     expect printed.contains("You pay Nettlebed 42 crowns for 3 bushels at 14.")
