@@ -64,7 +64,7 @@ crowns for 3 bushels at 14. Goodwill 60, treasury 2,688.
 
 ## Reading the page
 The map shows the kingdom in brackets, and its shadow around it. The shadow falls further north the
-higher you fly and the later the summer gets. The table then says how you stand with each village.
+higher you fly, and as the summer wanes. The table then says how you stand with each village.
 
 - **This week** is the bushels that you'll save (+) or spoil (-) if you end the week here.
 - **This year** is how far the village's harvest is up or down because of you, so far.
